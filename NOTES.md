@@ -1,0 +1,19 @@
+# Notes
+
+## Open questions about the spec
+- **Is display time that hasn't happened yet "missing"?** The spec says that time after the last
+  reading is always charged, so it is: the program never looks at the clock.
+- **What if a sensor reads more than an artwork's worst case?** The reading is charged in full.
+  Missing time is still charged at the stated worst case, which is then probably too low.
+- **Which time zone is a display date in?** The spec names none, so a plain date is a day in UTC.
+
+## Rules that must always hold
+1. Every second on display is charged exactly once, as measured or as missing.
+2. A reading holds until the next one or until the age limit, and never longer or earlier.
+3. A dead sensor never passes for a dark room: missing time is charged at the worst case, before the
+   first reading and after the last too.
+4. Shuffling or repeating readings never changes the answer.
+5. When readings for the same second disagree, the artwork is charged for the brightest.
+6. A piece is over budget exactly when its exact total is above its budget, even by one
+   millilux-second, and rounding never makes a piece look safer than it is.
+7. Input that can't be understood stops the report. It's never skipped, or read as darkness.
