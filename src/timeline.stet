@@ -1,0 +1,62 @@
+// One sensor's readings, and how much light they account for in a period.
+part timeline_spec
+
+import ./units { Instant, MaxAge, Millilux, MilliluxSeconds, Period }
+
+pub data Reading { at: Instant, brightness: Millilux }
+
+// The readings are ordered by time, and within a second by brightness. So all but the brightest
+// reading of a second are replaced at once, and repeats and conflicts need no code of their own.
+pub type Timeline { pub readonly readings: List<Reading> }
+  claim in_order(@readings)
+
+// The part of a period that readings cover, and the light that they measured in it.
+pub data Coverage { seconds: Int, light: MilliluxSeconds }
+
+pub fn Timeline.new(take readings: List<Reading>) -> Timeline {
+  claim same_readings(result.readings, old readings)
+
+  readings.sort_by(reading => (reading.at, reading.brightness))
+  Timeline { readings }
+}
+
+pub fn Timeline.coverage(self, period: Period, max_age: MaxAge) -> Coverage {
+  claim result.seconds == covered_seconds(@readings, period.from, period.until, max_age)
+  claim result.light == measured_light(@readings, period.from, period.until, max_age)
+
+  // The last reading from before the period may still hold when it begins.
+  first = max(@readings.partition_point(reading => reading.at <= period.from) - 1, 0)
+  var seconds = 0, light: MilliluxSeconds = 0
+  proof nothing_holds_before(@readings, first, period, max_age)
+  for index in first..@readings.size {
+    invariant seconds
+      == covered_seconds(@readings, period.from, turn_start(@readings, index, period), max_age)
+    invariant light
+      == measured_light(@readings, period.from, turn_start(@readings, index, period), max_age)
+
+    reading = @readings[index]
+    if reading.at >= period.until { break }
+    held = @seconds_held(index, period, max_age)
+    proof one_turn(@readings, index, period, max_age, held)
+    seconds += held
+    light += i128(reading.brightness) * held
+  }
+
+  Coverage { seconds, light }
+}
+
+// Returns how many of the period's seconds the reading at `index` holds for.
+fn Timeline.seconds_held(self, index: Size, period: Period, max_age: MaxAge) -> Int {
+  require index < @readings.size
+  claim result == held_for(@readings, index, period, max_age)
+
+  at = @readings[index].at
+  replaced = if @readings.get(index + 1) is some(next) {
+    min(next.at, period.until)
+  } else {
+    period.until
+  }
+
+  end = at + min(replaced - at, max_age)
+  max(end - max(at, period.from), 0)
+}

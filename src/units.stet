@@ -1,0 +1,17 @@
+// The whole-number units in which everything is worked out.
+
+// Seconds since the start of 1970 in UTC, from the start of the year 0 to the end of 9999.
+pub type Instant = Int where -62_167_219_200 <= it <= 253_402_300_800
+
+// How many seconds a reading may hold.
+pub type MaxAge = Int where it >= 1
+
+pub type Millilux = Int where it >= 0
+
+// Wide enough for any brightness to last through every Instant.
+pub type MilliluxSeconds = i128
+
+// The seconds from `from` up to, but not including, `until`.
+pub data Period { from: Instant, until: Instant } where from <= until
+
+pub fn Period.seconds(self) -> Int { @until - @from }
