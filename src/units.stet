@@ -15,3 +15,9 @@ pub type MilliluxSeconds = i128
 pub data Period { from: Instant, until: Instant } where from <= until
 
 pub fn Period.seconds(self) -> Int { @until - @from }
+
+pub fn Period.overlaps(self, other: Period) -> Bool {
+  claim result == any second in @from..@until { other.from <= second < other.until }
+
+  max(@from, other.from) < min(@until, other.until)
+}

@@ -1,0 +1,47 @@
+import ./timeline { Reading }
+import ./units { Instant }
+
+fn shown(sensor: Str, from: Instant, until: Instant, worst_case: Millilux = 100) -> Display {
+  Display { sensor, period: Period { from, until }, worst_case }
+}
+
+// The hall reads 5 at second 10, which holds for 20 seconds. No other sensor has reported.
+fn assess(budget: MilliluxSeconds, displays: [Display]) -> Assessment {
+  var artwork = Artwork.new("Print", budget), sensors = Sensors()
+  for display in displays { artwork.add_display(display) }
+  sensors["hall"] = Timeline.new([Reading { at: 10, brightness: 5 }])
+  artwork.assess(sensors, 20)
+}
+
+test "time before the first reading and after the last is charged at the worst case" {
+  expect assess(0, [shown("hall", 0, 60)]).exposure
+    == Exposure { measured: 100, assumed: 4000, missing_seconds: 40 }
+}
+
+test "a sensor that never reported is charged at the worst case throughout" {
+  expect assess(0, [shown("attic", 0, 60)]).exposure
+    == Exposure { measured: 0, assumed: 6000, missing_seconds: 60 }
+}
+
+test "a reading above the worst case is charged in full" {
+  expect assess(0, [shown("hall", 10, 30, worst_case: 1)]).exposure == Exposure { measured: 100 }
+}
+
+test "displays add up, each with its own sensor and worst case" {
+  expect assess(0, [shown("attic", 50, 60, worst_case: 7), shown("hall", 0, 20)]).exposure
+    == Exposure { measured: 50, assumed: 70 + 1000, missing_seconds: 20 }
+}
+
+test "one millilux-second decides whether a piece is over budget" {
+  exactly_spent = assess(4100, [shown("hall", 0, 60)])
+  expect exactly_spent.remaining() == 0 and not exactly_spent.is_over_budget()
+
+  overspent = assess(4099, [shown("hall", 0, 60)])
+  expect overspent.remaining() == -1 and overspent.is_over_budget()
+}
+
+test "displays may touch, but not overlap" {
+  expect assess(0, [shown("attic", 0, 10), shown("attic", 10, 20)]).exposure.missing_seconds == 20
+  expect assess(0, [shown("attic", 0, 11), shown("hall", 10, 20)]) fails AlreadyOnDisplay {}
+  expect assess(0, [shown("attic", 5, 6), shown("attic", 0, 20)]) fails AlreadyOnDisplay {}
+}

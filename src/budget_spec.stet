@@ -1,0 +1,95 @@
+// What the budget's claims mean, and the harms that they rule out.
+part of budget
+
+spec fn readings_of(sensors: Sensors, sensor: Str) -> [timeline.Reading] {
+  if sensors.get(sensor) is some(found) { found.readings } else { [] }
+}
+
+spec fn Display.measured_light(self, sensors: Sensors, max_age: Int) -> Int {
+  timeline.measured_light(readings_of(sensors, @sensor), @period.from, @period.until, max_age)
+}
+
+spec fn Display.missing_seconds(self, sensors: Sensors, max_age: Int) -> Int {
+  range_list(@period.from, @period.until)
+    .count(second => timeline.brightness_at(readings_of(sensors, @sensor), second, max_age) is none)
+}
+
+// If the real light never exceeded the reading that held, or the worst case when none did, the
+// artwork is charged for at least the light that really fell on it.
+pub proof fn real_light_is_never_undercharged(
+  display: Display,
+  sensors: Sensors,
+  max_age: MaxAge,
+  real: fn(Int) -> Int,
+) {
+  spec readings = readings_of(sensors, display.sensor)
+  spec period = display.period
+
+  require every second in period.from..period.until {
+    real(second) <= (timeline.brightness_at(readings, second, max_age) else display.worst_case)
+  }
+
+  claim range_list(period.from, period.until).sum(real)
+    <= display.exposure(sensors, max_age).total()
+
+  charges_add_up(readings, period.from, period.until, max_age, display.worst_case, real)
+}
+
+proof fn charges_add_up(
+  readings: [timeline.Reading],
+  from: Int,
+  until: Int,
+  max_age: Int,
+  worst_case: Int,
+  real: fn(Int) -> Int,
+) {
+  require every second in from..until {
+    real(second) <= (timeline.brightness_at(readings, second, max_age) else worst_case)
+  }
+
+  decreases until - from
+  claim range_list(from, until).sum(real)
+    <= timeline.measured_light(readings, from, until, max_age)
+      + worst_case * range_list(from, until)
+        .count(second => timeline.brightness_at(readings, second, max_age) is none)
+
+  if from < until {
+    charges_add_up(readings, from, until - 1, max_age, worst_case, real)
+  }
+}
+
+// A sensor with no reading during a display, or just before it, costs the full worst case.
+pub proof fn dead_sensor_is_not_a_dark_room(display: Display, sensors: Sensors, max_age: MaxAge) {
+  require every reading in readings_of(sensors, display.sensor) {
+    reading.at + max_age <= display.period.from or reading.at >= display.period.until
+  }
+
+  claim display.exposure(sensors, max_age).total()
+    == display.worst_case * (display.period.until - display.period.from)
+}
+
+// Shuffled or repeated readings give the same totals, and so the same verdict.
+pub proof fn order_and_repeats_are_ignored(
+  artwork: Artwork,
+  a: Sensors,
+  b: Sensors,
+  max_age: MaxAge,
+) {
+  require every display in artwork.displays {
+    timeline.same_readings(readings_of(a, display.sensor), readings_of(b, display.sensor))
+  }
+
+  claim artwork.assess(a, max_age) == artwork.assess(b, max_age)
+
+  prove every display in artwork.displays {
+    display.measured_light(a, max_age) == display.measured_light(b, max_age)
+      and display.missing_seconds(a, max_age) == display.missing_seconds(b, max_age)
+  } by {
+    timeline.order_and_repeats_are_ignored(
+      readings_of(a, display.sensor),
+      readings_of(b, display.sensor),
+      display.period,
+      max_age,
+    )
+  }
+}
