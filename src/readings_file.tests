@@ -1,0 +1,53 @@
+import ./sheet { InvalidInput }
+
+fn hall_readings(files: [Str]) -> List<(Int, Int)> {
+  var log = ReadingLog.new()
+  for text in files { log.add_file(text) }
+  sensors = log.into_sensors()
+  hall = sensors.get("hall") else return []
+  hall.readings.map(reading => (Int(reading.at), Int(reading.brightness)))
+}
+
+fn one_row(row: Str) -> List<(Int, Int)> { hall_readings(["time,sensor,lux\n{row}\n"]) }
+
+test "readings from several files are sorted by sensor and time" {
+  first = "time,sensor,lux\n1970-01-01T00:01:00Z,hall,50\n1970-01-01T00:00:30Z,attic,9\n"
+  second = "time,sensor,lux\n1970-01-01T01:00:05+01:00,hall,0.001"
+  expect hall_readings([first, second]) == [(5, 1), (60, 50_000)]
+}
+
+test "a spreadsheet's export is understood" {
+  text =
+    "\u{feff}Lux, Battery, Sensor, Time\r\n\r\n\"1.50\", low, hall , 1970-01-01 00:00:07.000Z\r\n"
+  expect hall_readings([text]) == [(7, 1500)]
+}
+
+test "a logger that wrote nothing has no readings" {
+  expect hall_readings([each("", "\n", "time,sensor,lux\n")]) == []
+}
+
+test "a brightness that can't be understood is refused, and never read as darkness" {
+  lux = each("", "NaN", "ERR", "-1", "-0.001", "0.0004", "9223372036854775.808")
+  expect one_row("1970-01-01T00:00:00Z,hall,{lux}") fails InvalidInput { line: 2, .. }
+}
+
+test "a time needs a zone and whole seconds" {
+  at = each(
+    "",
+    "1970-01-01",
+    "1970-01-01T00:00:00",
+    "1970-01-01T00:00:00.5Z",
+    "1970-02-30T00:00:00Z",
+  )
+  expect one_row("{at},hall,1") fails InvalidInput { line: 2, .. }
+}
+
+test "a damaged row is refused" {
+  rest = each(",,1", ",hall", ",hall,1,5", ",\"hall,1")
+  expect one_row("1970-01-01T00:00:00Z{rest}") fails InvalidInput { line: 2, .. }
+}
+
+test "a header has to name each column once" {
+  header = each("time,sensor", "time,sensor,lux,LUX", "1970-01-01T00:00:00Z,hall,1")
+  expect hall_readings([header]) fails InvalidInput { line: 1, .. }
+}

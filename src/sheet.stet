@@ -1,0 +1,75 @@
+// Reads a CSV file a row at a time, by column name. Nothing is rounded or skipped: a cell that
+// isn't a whole number of seconds or thousandths is refused.
+import csv
+import time
+import unicode
+import ./units { Instant, Millilux }
+
+pub data InvalidInput { line: Int, message: Text }
+
+pub type Sheet { reader: csv.Reader }
+
+type Thousandths = Decimal(3)
+
+// The header has to name all of `columns`, and may have others. An empty file has no rows.
+pub fn Sheet.new(text: Str, columns: [Str]) -> Sheet {
+  var reader = csv.named_reader(text, ',') catch e { fail malformed(e) }
+  reader.rename_columns(name => unicode.trim(name).lower_ascii()) catch e { fail malformed(e) }
+  sheet = Sheet { reader }
+  if text.is_blank() { return sheet }
+
+  for column in columns {
+    if not sheet.reader.names.any(name => name == column) {
+      fail sheet.invalid("the header has no {column} column")
+    }
+  }
+
+  sheet
+}
+
+// Moves to the next row, or returns false if there's none.
+pub fn Sheet.next(edit self) -> Bool {
+  @reader.next() catch e { fail malformed(e) }
+}
+
+// Makes a failure that points at the current row.
+pub fn Sheet.invalid(self, message: Str) -> InvalidInput {
+  InvalidInput { line: @reader.line, message }
+}
+
+pub fn Sheet.name(self, column: Str) -> Str {
+  name = @cell(column)
+  if name.is_empty() { fail @invalid("{column} is blank") }
+  name
+}
+
+pub fn Sheet.lux(self, column: Str) -> Millilux { @thousandths(column) }
+
+pub fn Sheet.timestamp(self, column: Str) -> Instant {
+  parse_timestamp(@cell(column)) else fail @expected(column, timestamp_form)
+}
+
+const timestamp_form = "a time in whole seconds with a zone, such as 2027-03-01T09:30:00Z"
+
+fn parse_timestamp(text: Str) -> Instant? {
+  timestamp = time.Timestamp.parse(text) catch _ { return none }
+  (seconds, nanoseconds) = timestamp.to_parts()
+  if nanoseconds == 0 { seconds } else { none }
+}
+
+fn Sheet.thousandths(self, column: Str) -> Int {
+  if Thousandths.read(@cell(column)) is some(number) and number >= 0 { return number.units }
+  fail @expected(column, "a number from 0 to about 9e15, with at most 3 decimal places")
+}
+
+fn Sheet.cell(self, column: Str) -> Str {
+  unicode.trim(@reader.get(column) else panic("the header was checked for this column"))
+}
+
+fn Sheet.expected(self, column: Str, form: Str) -> InvalidInput {
+  @invalid("{column} is \"{@cell(column)}\", but must be {form}")
+}
+
+fn malformed(problem: csv.ParseError) -> InvalidInput {
+  InvalidInput { line: problem.line, message: "{problem.kind.message()}" }
+}
