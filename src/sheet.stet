@@ -3,11 +3,13 @@
 import csv
 import time
 import unicode
-import ./units { Instant, Millilux }
+import ./units { Instant, Millilux, MilliluxSeconds, seconds_per_day, seconds_per_hour }
 
 pub data InvalidInput { line: Int, message: Text }
 
 pub type Sheet { reader: csv.Reader }
+
+pub type DayEdge = start | end
 
 type Thousandths = Decimal(3)
 
@@ -45,8 +47,27 @@ pub fn Sheet.name(self, column: Str) -> Str {
 
 pub fn Sheet.lux(self, column: Str) -> Millilux { @thousandths(column) }
 
+pub fn Sheet.lux_hours(self, column: Str) -> MilliluxSeconds {
+  i128(@thousandths(column)) * seconds_per_hour
+}
+
 pub fn Sheet.timestamp(self, column: Str) -> Instant {
   parse_timestamp(@cell(column)) else fail @expected(column, timestamp_form)
+}
+
+// Reads a timestamp, or a date, which stands for that edge of its day in UTC.
+pub fn Sheet.date_or_timestamp(self, column: Str, edge: DayEdge) -> Instant {
+  text = @cell(column)
+  if time.Date.parse(text) is some(date) {
+    days = match edge {
+      :start => date.day_number()
+      :end => date.day_number() + 1
+    }
+
+    return days * seconds_per_day
+  }
+
+  parse_timestamp(text) else fail @expected(column, "a date, or {timestamp_form}")
 }
 
 const timestamp_form = "a time in whole seconds with a zone, such as 2027-03-01T09:30:00Z"

@@ -1,5 +1,8 @@
 // The whole-number units in which everything is worked out.
 
+pub const seconds_per_hour = 3600
+pub const seconds_per_day = 24 * seconds_per_hour
+
 // Seconds since the start of 1970 in UTC, from the start of the year 0 to the end of 9999.
 pub type Instant = Int where -62_167_219_200 <= it <= 253_402_300_800
 

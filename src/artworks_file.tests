@@ -1,0 +1,70 @@
+import ./sheet { InvalidInput }
+
+fn parse_rows(rows: [Str]) -> List<Artwork> {
+  parse("artwork,sensor,from,to,budget_lux_hours,worst_case_lux\n" + rows.join("\n"))
+}
+
+fn period_of(from: Str, to: Str) -> Period {
+  parse_rows(["Print,hall,{from},{to},1,1"])[0].displays[0].period
+}
+
+test "a row is converted to whole units" {
+  [artwork] =
+    parse_rows([`"Wave, The",hall,1970-01-02,1970-01-03,1.5,200.25`]) else panic("one row")
+  expect artwork.name == "Wave, The" and artwork.budget == 5_400_000
+  expect artwork.displays == [
+    Display {
+      sensor: "hall",
+      period: Period { from: 86_400, until: 259_200 },
+      worst_case: 200_250,
+    },
+  ]
+}
+
+test "dates include the whole of the last day, and timestamps are exact" {
+  expect period_of("2027-03-01", "2027-03-01").seconds() == 86_400
+  expect period_of("2028-02-01", "2028-02-29").seconds() == 29 * 86_400
+  expect period_of("0000-01-01", "9999-12-31").seconds() == 315_569_520_000
+  expect period_of("2027-03-01", "2027-03-01T09:00:00-05:00").seconds() == 14 * 3600
+}
+
+test "rows with the same name are one artwork" {
+  artworks = parse_rows([
+    "Print,hall,2027-03-01,2027-03-31,100,50",
+    "Map,hall,2027-03-01,2027-03-31,7,50",
+    "Print,attic,2027-04-01,2027-04-30,100.0,80",
+  ])
+  expect artworks.map(artwork => "{artwork.name} {artwork.displays.size}") == ["Print 2", "Map 1"]
+}
+
+test "an artwork can't have two budgets, or be in two places at once" {
+  first = "Print,hall,2027-03-01,2027-03-31,100,50"
+  expect parse_rows([first, "Print,hall,2027-04-01,2027-04-30,101,50"]) fails InvalidInput {
+    line: 3,
+    message: "\"Print\" has another budget on an earlier line",
+  }
+
+  expect parse_rows([first, "Print,attic,2027-03-31,2027-04-30,100,50"]) fails InvalidInput {
+    line: 3,
+    message: "\"Print\" is already on display for some of this time",
+  }
+}
+
+test "a row that makes no sense is refused" {
+  row = each(
+    ",hall,2027-03-01,2027-03-31,100,50",
+    "Print,,2027-03-01,2027-03-31,100,50",
+    "Print,hall,2027-03-02,2027-03-01,100,50",
+    "Print,hall,2027-03-31,2027-03-01,100,50",
+    "Print,hall,2027-02-29,2027-03-31,100,50",
+    "Print,hall,2027-03-01,,100,50",
+    "Print,hall,2027-03-01,2027-03-31,-1,50",
+    "Print,hall,2027-03-01,2027-03-31,100,",
+  )
+  expect parse_rows([row]) fails InvalidInput { line: 2, .. }
+}
+
+test "a file with no artworks is refused" {
+  expect parse("") fails InvalidInput { message: "there are no artworks", .. }
+  expect parse_rows([]) fails InvalidInput { message: "there are no artworks", .. }
+}
