@@ -1,0 +1,78 @@
+// Lays out the report. This is the only place where anything is rounded.
+import unicode
+import ./budget { Assessment }
+import ./units { seconds_per_day, seconds_per_hour }
+
+// `step` is how many millilux-seconds the last printed digit stands for.
+pub table Unit     | title: Str         | step: Int {
+  lux_hours        | "lux-hours"        | seconds_per_hour
+  millilux_seconds | "millilux-seconds" | 1
+}
+
+pub fn render(assessments: [Assessment], unit: Unit) -> Text {
+  var rows: List<List<Text>> = [
+    ["Artwork", "Budget", "Measured", "Assumed", "Remaining", "Missing time", "Status"],
+  ]
+  for assessment in assessments { rows.push(row(assessment, unit)) }
+  columns = unicode.format_table(rows, [:left, :right, :right, :right, :right, :right, :left])
+  over_budget = assessments.count(assessment => assessment.is_over_budget())
+  "Light exposure in {unit.title}\n\n{columns}\nOver budget: {over_budget} of {assessments.size}\n"
+}
+
+fn row(assessment: Assessment, unit: Unit) -> List<Text> {
+  figures = round_cautiously(assessment, unit)
+  [
+    assessment.name,
+    format_steps(figures.budget, unit),
+    format_steps(figures.measured, unit),
+    format_steps(figures.assumed, unit),
+    format_steps(figures.remaining, unit),
+    format_seconds(assessment.exposure.missing_seconds),
+    if assessment.is_over_budget() { "OVER" } else { "ok" },
+  ]
+}
+
+// An assessment's amounts, counted in a Unit's steps.
+data Figures { budget: i128, measured: i128, assumed: i128, remaining: i128 }
+
+fn round_cautiously(assessment: Assessment, unit: Unit) -> Figures {
+  // Exposure is rounded up to the next step, and what's allowed or left is rounded down.
+  claim 0 <= result.measured * unit.step - assessment.exposure.measured < unit.step
+  claim 0 <= result.assumed * unit.step - assessment.exposure.assumed < unit.step
+  claim 0 <= assessment.budget - result.budget * unit.step < unit.step
+  claim 0 <= assessment.remaining() - result.remaining * unit.step < unit.step
+
+  // So the figures never contradict the verdict.
+  claim (result.remaining < 0) == assessment.is_over_budget()
+
+  Figures {
+    budget: assessment.budget.floor_div(unit.step),
+    measured: (assessment.exposure.measured + unit.step - 1).floor_div(unit.step),
+    assumed: (assessment.exposure.assumed + unit.step - 1).floor_div(unit.step),
+    remaining: assessment.remaining().floor_div(unit.step),
+  }
+}
+
+fn format_steps(steps: i128, unit: Unit) -> Text {
+  match unit {
+    :millilux_seconds => steps.text().with_commas()
+    :lux_hours => {
+      sign = if steps < 0 { "-" } else { "" }
+      whole = steps.abs() / 1000
+      thousandths = Int(steps.abs() % 1000)
+      "{sign}{whole.text().with_commas()}.{thousandths.zero_pad(3)}"
+    }
+  }
+}
+
+// Writes a length of time exactly, as in "2d 5m 1s".
+fn format_seconds(seconds: Int) -> Text {
+  if seconds == 0 { return "none" }
+  var parts = List<Text>(), left = seconds
+  for (length, letter) in [(seconds_per_day, "d"), (seconds_per_hour, "h"), (60, "m"), (1, "s")] {
+    if left >= length { parts.push("{left / length}{letter}") }
+    left %= length
+  }
+
+  parts.join(" ")
+}
