@@ -4,7 +4,8 @@
 - **Is display time that hasn't happened yet "missing"?** The spec says that time after the last
   reading is always charged, so it is: the program never looks at the clock.
 - **What if a sensor reads more than an artwork's worst case?** The reading is charged in full.
-  Missing time is still charged at the stated worst case, which is then probably too low.
+  Missing time is still charged at the stated worst case, which is then probably too low, so the
+  report warns of it.
 - **Which time zone is a display date in?** The spec names none, so a plain date is a day in UTC.
 
 ## Rules that must always hold

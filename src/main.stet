@@ -5,10 +5,10 @@ import cli
 import io
 import system
 import ./artworks_file
-import ./budget { Assessment }
 import ./readings_file { ReadingLog }
 import ./report
 import ./sheet
+import ./warnings
 
 // Totals the light on each artwork against its budget, and charges missing time at the worst case.
 // ARTWORKS is a CSV file with the columns artwork,sensor,from,to,budget_lux_hours,worst_case_lux.
@@ -41,24 +41,33 @@ fn load<T: Owned>(file: cli.File, parse: fn(Str) -> T fails sheet.InvalidInput) 
   }
 }
 
-fn assess_files(options: Options) -> List<Assessment> {
+data Outcome { text: Text, is_any_over_budget: Bool }
+
+fn run(options: Options) -> Outcome {
   artworks = load(options.artworks, text => artworks_file.parse(text))
   var log = ReadingLog.new()
   for file in options.readings { load(file, text => log.add_file(text)) }
   sensors = log.into_sensors()
-  artworks.map(artwork => artwork.assess(sensors, options.max_age.seconds()))
+
+  max_age = options.max_age.seconds()
+  assessments = artworks.map(artwork => artwork.assess(sensors, max_age))
+  problems = artworks.flat_map(artwork => warnings.find(artwork, sensors, max_age))
+  unit: report.Unit = if options.exact { :millilux_seconds } else { :lux_hours }
+  Outcome {
+    text: report.render(assessments, unit) + report.render_warnings(problems),
+    is_any_over_budget: assessments.any(assessment => assessment.is_over_budget()),
+  }
 }
 
 fn main() -> u8 {
   options = cli.read<Options>("lightbudget", reject_repeats: true) catch e { return cli.report(e) }
-  assessments = assess_files(options) catch e {
+  outcome = run(options) catch e {
     return io.report(2, "lightbudget: {system.unquoted_line(e.message)}")
   }
 
-  text = report.render(assessments, if options.exact { :millilux_seconds } else { :lux_hours })
-  io.write_stdout(text) catch e {
+  io.write_stdout(outcome.text) catch e {
     return io.report(3, "lightbudget: the report is incomplete: {e}")
   }
 
-  if assessments.any(assessment => assessment.is_over_budget()) { 1 } else { 0 }
+  if outcome.is_any_over_budget { 1 } else { 0 }
 }

@@ -29,6 +29,11 @@ const example_report = """
 
   Over budget: 1 of 3
 
+  Warnings
+  - Harbor watercolor: sensor east gave conflicting readings once, at 2027-01-04T11:30:00Z; the brightest was used
+  - Silk robe: sensor west read 160 lux at 2027-01-04T10:00:00Z, which is above the worst case
+  - City map: sensor vault has no readings at all
+
   """
 
 test "the example, with its readings given once or twice" with scenarios {

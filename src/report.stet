@@ -1,4 +1,5 @@
 // Lays out the report. This is the only place where anything is rounded.
+import printf
 import unicode
 import ./budget { Assessment }
 import ./units { seconds_per_day, seconds_per_hour }
@@ -17,6 +18,13 @@ pub fn render(assessments: [Assessment], unit: Unit) -> Text {
   columns = unicode.format_table(rows, [:left, :right, :right, :right, :right, :right, :left])
   over_budget = assessments.count(assessment => assessment.is_over_budget())
   "Light exposure in {unit.title}\n\n{columns}\nOver budget: {over_budget} of {assessments.size}\n"
+}
+
+pub fn render_warnings(warnings: [Text]) -> Text {
+  if warnings.is_empty() { return "" }
+  var text = "\nWarnings\n"
+  for warning in warnings { text.add("- {printf.replace_control_chars(warning)}\n") }
+  text
 }
 
 fn row(assessment: Assessment, unit: Unit) -> List<Text> {

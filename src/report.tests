@@ -40,8 +40,10 @@ test "millilux-seconds are exact" {
 test "a name can't forge a row or control the terminal" {
   text = render([piece("Print\n\u{1b}[2K", 0)], :lux_hours)
   expect text.contains("Print\u{fffd}\u{fffd}[2K")
+  expect render_warnings(["Print\n\u{1b}[2K"]) == "\nWarnings\n- Print\u{fffd}\u{fffd}[2K\n"
 }
 
+expect render_warnings([]) == ""
 expect format_steps(-1_234_567_089, :lux_hours) == "-1,234,567.089"
 expect format_steps(-123_456, :millilux_seconds) == "-123,456"
 expect format_seconds(2 * 86_400 + 301) == "2d 5m 1s"

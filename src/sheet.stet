@@ -3,15 +3,15 @@
 import csv
 import time
 import unicode
-import ./units { Instant, Millilux, MilliluxSeconds, seconds_per_day, seconds_per_hour }
+import ./units {
+  Instant, Millilux, MilliluxSeconds, Thousandths, seconds_per_day, seconds_per_hour,
+}
 
 pub data InvalidInput { line: Int, message: Text }
 
 pub type Sheet { reader: csv.Reader }
 
 pub type DayEdge = start | end
-
-type Thousandths = Decimal(3)
 
 // The header has to name all of `columns`, and may have others. An empty file has no rows.
 pub fn Sheet.new(text: Str, columns: [Str]) -> Sheet {

@@ -60,3 +60,16 @@ fn Timeline.seconds_held(self, index: Size, period: Period, max_age: MaxAge) -> 
   end = at + min(replaced - at, max_age)
   max(end - max(at, period.from), 0)
 }
+
+// Returns the readings that hold for some of the period, and any others from the same seconds.
+pub fn Timeline.bearing_on(self, period: Period, max_age: MaxAge) -> [Reading] {
+  arrived = @readings[..@readings.partition_point(reading => reading.at <= period.from)]
+  start = if arrived.last() is some(last) and period.from - last.at < max_age {
+    last.at
+  } else {
+    period.from
+  }
+
+  first = @readings.partition_point(reading => reading.at < start)
+  @readings[first..@readings.partition_point(reading => reading.at < period.until)]
+}

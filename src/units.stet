@@ -11,6 +11,9 @@ pub type MaxAge = Int where it >= 1
 
 pub type Millilux = Int where it >= 0
 
+// Lux and lux-hours as people write them.
+pub type Thousandths = Decimal(3)
+
 // Wide enough for any brightness to last through every Instant.
 pub type MilliluxSeconds = i128
 
