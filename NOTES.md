@@ -2,7 +2,8 @@
 
 ## Open questions about the spec
 - **Is display time that hasn't happened yet "missing"?** The spec says that time after the last
-  reading is always charged, so it is: the program never looks at the clock.
+  reading is always charged, so it is, and the program never looks at the clock. To see what has
+  been used so far, the user can end the count with `--as-of`, and the report then says so.
 - **What if a sensor reads more than an artwork's worst case?** The reading is charged in full.
   Missing time is still charged at the stated worst case, which is then probably too low, so the
   report warns of it.

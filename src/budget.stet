@@ -2,7 +2,7 @@
 part budget_spec
 
 import ./timeline { Timeline }
-import ./units { MaxAge, Millilux, MilliluxSeconds, Period }
+import ./units { Instant, MaxAge, Millilux, MilliluxSeconds, Period }
 
 // One spell on show, watched by one sensor.
 pub data Display { sensor: Text, period: Period, worst_case: Millilux }
@@ -29,6 +29,21 @@ pub fn Artwork.add_display(edit self, take display: Display) {
 
   if @displays.any(other => other.period.overlaps(display.period)) { fail AlreadyOnDisplay {} }
   @displays.push(display)
+}
+
+// Returns the artwork with only the display time that came before `cutoff`.
+pub fn Artwork.as_of(self, cutoff: Instant) -> Artwork {
+  claim result.name == @name and result.budget == @budget
+  claim result.displays.size == @displays.size
+  claim every index, kept in result.displays {
+    whole = @displays[index]
+    kept.sensor == whole.sensor and kept.worst_case == whole.worst_case and every second: Int {
+      kept.period.has(second) == (whole.period.has(second) and second < cutoff)
+    }
+  }
+
+  displays = @displays.map(display => Display { ..display, period: display.period.before(cutoff) })
+  Artwork { ..self, displays }
 }
 
 // Each sensor's timeline, by the sensor's name. One that never reported has no entry.

@@ -45,3 +45,9 @@ test "displays may touch, but not overlap" {
   expect assess(0, [shown("attic", 0, 11), shown("hall", 10, 20)]) fails AlreadyOnDisplay {}
   expect assess(0, [shown("attic", 5, 6), shown("attic", 0, 20)]) fails AlreadyOnDisplay {}
 }
+
+test "a cutoff shortens a display that's under way, and empties a later one" {
+  var artwork = Artwork.new("Print", 0)
+  for from in [0, 20, 40] { artwork.add_display(shown("hall", from, from + 10)) }
+  expect artwork.as_of(23).displays.map(display => display.period.seconds()) == [10, 3, 0]
+}

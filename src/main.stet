@@ -5,6 +5,7 @@ import cli
 import io
 import system
 import ./artworks_file
+import ./instants
 import ./readings_file { ReadingLog }
 import ./report
 import ./sheet
@@ -18,6 +19,7 @@ data Options {
   artworks: cli.File,
   readings: Files,
   max_age: WholeSeconds,  // how long a reading may hold, such as 90s, 15m or 2h
+  as_of: Cutoff?,         // count display time only up to this time, or to the end of this date
   exact: Bool,            // print millilux-seconds, with no rounding
 }
 
@@ -27,8 +29,15 @@ type WholeSeconds = Duration
   where it >= 1s and it.micros() % 1_000_000 == 0,
     "must be a whole number of seconds, and at least 1s"
 
+type Cutoff = Text
+  where instants.parse_date_or_timestamp(it, :end) is not none,
+    "must be a date, or a time in whole seconds with a zone"
+
 Options is cli.Cli {
-  artworks as "ARTWORKS", readings as "READINGS", max_age as "--max-age TIME"
+  artworks as "ARTWORKS",
+  readings as "READINGS",
+  max_age as "--max-age TIME",
+  as_of as "--as-of WHEN"
 }
 
 type BadFile { message: Text }
@@ -44,7 +53,14 @@ fn load<T: Owned>(file: cli.File, parse: fn(Str) -> T fails sheet.InvalidInput) 
 data Outcome { text: Text, is_any_over_budget: Bool }
 
 fn run(options: Options) -> Outcome {
-  artworks = load(options.artworks, text => artworks_file.parse(text))
+  var artworks = load(options.artworks, text => artworks_file.parse(text))
+  var heading = ""
+  if options.as_of is some(when) {
+    cutoff = instants.parse_date_or_timestamp(when, :end) else panic("a Cutoff can be parsed")
+    artworks = artworks.map(artwork => artwork.as_of(cutoff))
+    heading = "As of {when}: later display time isn't counted.\n"
+  }
+
   var log = ReadingLog.new()
   for file in options.readings { load(file, text => log.add_file(text)) }
   sensors = log.into_sensors()
@@ -54,7 +70,7 @@ fn run(options: Options) -> Outcome {
   problems = artworks.flat_map(artwork => warnings.find(artwork, sensors, max_age))
   unit: report.Unit = if options.exact { :millilux_seconds } else { :lux_hours }
   Outcome {
-    text: report.render(assessments, unit) + report.render_warnings(problems),
+    text: heading + report.render(assessments, unit) + report.render_warnings(problems),
     is_any_over_budget: assessments.any(assessment => assessment.is_over_budget()),
   }
 }

@@ -86,3 +86,35 @@ test "a report that can't be written ends with 3" with scenarios {
     expect process.wait_for_exit(1m) == 3
   })
 }
+
+test "--as-of leaves out later display time, and still charges what was missing before"
+    with scenarios {
+  with_example(() => {
+    outcome = run_command("artworks.csv readings.csv --max-age 2h --as-of 2027-01-04T10:00:00Z")
+    expect outcome.exit_code == 0
+    expect outcome.stdout == """
+      As of 2027-01-04T10:00:00Z: later display time isn't counted.
+      Light exposure in lux-hours
+
+      Artwork               Budget  Measured  Assumed  Remaining  Missing time  Status
+      Harbor watercolor  1,000.000    40.000    0.000    960.000          none  ok
+      Silk robe          1,000.000    30.000    0.000    970.000          none  ok
+      City map           1,500.000     0.000  500.000  1,000.000           10h  ok
+
+      Over budget: 0 of 3
+
+      Warnings
+      - City map: sensor vault has no readings at all
+
+      """
+  })
+}
+
+test "--as-of takes a date to its end, and refuses what isn't a time" with scenarios {
+  with_example(() => {
+    command = "artworks.csv readings.csv --max-age 2h --as-of"
+    expect run_command("{command} 2027-01-04").stdout.ends_with(example_report)
+    expect run_command("{command} yesterday")
+      == refusal("--as-of: must be a date, or a time in whole seconds with a zone (see --help)")
+  })
+}

@@ -1,17 +1,13 @@
 // Reads a CSV file a row at a time, by column name. Nothing is rounded or skipped: a cell that
 // isn't a whole number of seconds or thousandths is refused.
 import csv
-import time
 import unicode
-import ./units {
-  Instant, Millilux, MilliluxSeconds, Thousandths, seconds_per_day, seconds_per_hour,
-}
+import ./instants
+import ./units { Instant, Millilux, MilliluxSeconds, Thousandths, seconds_per_hour }
 
 pub data InvalidInput { line: Int, message: Text }
 
 pub type Sheet { reader: csv.Reader }
-
-pub type DayEdge = start | end
 
 // The header has to name all of `columns`, and may have others. An empty file has no rows.
 pub fn Sheet.new(text: Str, columns: [Str]) -> Sheet {
@@ -52,30 +48,12 @@ pub fn Sheet.lux_hours(self, column: Str) -> MilliluxSeconds {
 }
 
 pub fn Sheet.timestamp(self, column: Str) -> Instant {
-  parse_timestamp(@cell(column)) else fail @expected(column, timestamp_form)
+  instants.parse_timestamp(@cell(column)) else fail @expected(column, instants.timestamp_form)
 }
 
-// Reads a timestamp, or a date, which stands for that edge of its day in UTC.
-pub fn Sheet.date_or_timestamp(self, column: Str, edge: DayEdge) -> Instant {
-  text = @cell(column)
-  if time.Date.parse(text) is some(date) {
-    days = match edge {
-      :start => date.day_number()
-      :end => date.day_number() + 1
-    }
-
-    return days * seconds_per_day
-  }
-
-  parse_timestamp(text) else fail @expected(column, "a date, or {timestamp_form}")
-}
-
-const timestamp_form = "a time in whole seconds with a zone, such as 2027-03-01T09:30:00Z"
-
-fn parse_timestamp(text: Str) -> Instant? {
-  timestamp = time.Timestamp.parse(text) catch _ { return none }
-  (seconds, nanoseconds) = timestamp.to_parts()
-  if nanoseconds == 0 { seconds } else { none }
+pub fn Sheet.date_or_timestamp(self, column: Str, edge: instants.DayEdge) -> Instant {
+  instants.parse_date_or_timestamp(@cell(column), edge)
+    else fail @expected(column, "a date, or {instants.timestamp_form}")
 }
 
 fn Sheet.thousandths(self, column: Str) -> Int {

@@ -63,6 +63,7 @@ fn Timeline.seconds_held(self, index: Size, period: Period, max_age: MaxAge) -> 
 
 // Returns the readings that hold for some of the period, and any others from the same seconds.
 pub fn Timeline.bearing_on(self, period: Period, max_age: MaxAge) -> [Reading] {
+  if period.seconds() == 0 { return [] }
   arrived = @readings[..@readings.partition_point(reading => reading.at <= period.from)]
   start = if arrived.last() is some(last) and period.from - last.at < max_age {
     last.at

@@ -35,3 +35,8 @@ test "the greatest brightness can last for ten thousand years" {
   expect timeline.coverage(all_time, Int.max_value()).light
     == i128(Int.max_value()) * 315_569_520_000
 }
+
+test "no reading bears on an empty period" {
+  timeline = Timeline.new([Reading { at: 90, brightness: 5 }])
+  expect timeline.bearing_on(Period { from: 100, until: 100 }, 30).is_empty()
+}

@@ -22,6 +22,13 @@ pub data Period { from: Instant, until: Instant } where from <= until
 
 pub fn Period.seconds(self) -> Int { @until - @from }
 
+pub spec fn Period.has(self, second: Int) -> Bool { @from <= second < @until }
+
+// This is empty if the period hadn't begun by then.
+pub fn Period.before(self, cutoff: Instant) -> Period {
+  Period { from: min(@from, cutoff), until: min(@until, cutoff) }
+}
+
 pub fn Period.overlaps(self, other: Period) -> Bool {
   claim result == any second in @from..@until { other.from <= second < other.until }
 

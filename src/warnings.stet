@@ -1,6 +1,6 @@
 // Finds what a conservator should look into. None of it changes a total.
-import time
 import ./budget { Artwork, Display, Sensors }
+import ./instants
 import ./timeline { Reading }
 import ./units { Instant, MaxAge, Millilux, Thousandths }
 
@@ -43,20 +43,18 @@ fn Findings.describe(self) -> List<Text> {
   if @conflicts.keys().min() is some(first) {
     how_often = if @conflicts.size == 1 { "once," } else { "{@conflicts.size} times, first" }
     findings.push(
-      "gave conflicting readings {how_often} at {format_instant(first)}; the brightest was used"
+      "gave conflicting readings {how_often} at {instants.format(first)}; the brightest was used"
     )
   }
 
   if @too_bright is some(reading) {
     findings.push(
-      "read {format_lux(reading.brightness)} lux at {format_instant(reading.at)}, which is above the worst case"
+      "read {format_lux(reading.brightness)} lux at {instants.format(reading.at)}, which is above the worst case"
     )
   }
 
   findings
 }
-
-fn format_instant(at: Instant) -> Text { time.Timestamp.of(Moment.from_seconds(at)).text() }
 
 fn format_lux(brightness: Millilux) -> Text {
   Thousandths.units(brightness).text().without_trailing_zeros()
