@@ -62,7 +62,16 @@ fn run(options: Options) -> Outcome {
   }
 
   var log = ReadingLog.new()
-  for file in options.readings { load(file, text => log.add_file(text)) }
+  for file in options.readings {
+    load(file, text => {
+      log.add_file(text)
+      if readings_file.may_be_cut_short(text) {
+        name = system.unquoted_line(file.text())
+        Log.line("lightbudget: {name}: the last line has no line ending, so check that it's whole")
+      }
+    })
+  }
+
   sensors = log.into_sensors()
 
   max_age = options.max_age.seconds()

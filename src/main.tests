@@ -51,6 +51,14 @@ test "the exit code is 0 when every piece is within its budget" with scenarios {
   })
 }
 
+test "a last reading that may have been cut short is pointed out" with scenarios {
+  with_example(() => {
+    write_file("cut.csv", "time,sensor,lux\n2027-01-04T12:00:00Z,west,1")
+    expect run_command("artworks.csv cut.csv --max-age 2h").stderr
+      == "lightbudget: cut.csv: the last line has no line ending, so check that it's whole\n"
+  })
+}
+
 test "a bad file is named, and there's no report" with scenarios {
   with_example(() => {
     write_file("bad.csv", "time,sensor,lux\n\n2027-01-04T12:00:00Z,west,ERR\n")
