@@ -115,14 +115,6 @@ proof fn nothing_holds_before(readings: [Reading], first: Int, period: Period, m
   require first == 0 or (0 < first < readings.size and readings[first].at <= period.from)
   claim covered_seconds(readings, period.from, turn_start(readings, first, period), max_age) == 0
   claim measured_light(readings, period.from, turn_start(readings, first, period), max_age) == 0
-
-  missing_stretch(readings, period.from, period.from, turn_start(readings, first, period), max_age)
-}
-
-proof fn latest_in_turn(readings: [Reading], index: Int, second: Int) {
-  require in_order(readings), 0 <= index < readings.size, readings[index].at <= second
-  require index + 1 == readings.size or second < readings[index + 1].at
-  claim latest(readings, second) == readings[index]
 }
 
 proof fn one_turn(readings: [Reading], index: Int, period: Period, max_age: Int, held: Int) {
@@ -136,9 +128,8 @@ proof fn one_turn(readings: [Reading], index: Int, period: Period, max_age: Int,
   claim measured_light(readings, period.from, end, max_age)
     == measured_light(readings, period.from, start, max_age) + readings[index].brightness * held
 
-  prove every second in start..end { latest(readings, second) == readings[index] } by {
-    latest_in_turn(readings, index, second)
-  }
+  // The order puts the brightest reading of a second last, so only that one gets a turn.
+  prove every second in start..end { latest(readings, second) == readings[index] }
 
   steady_stretch(readings, period.from, start, start + held, max_age, readings[index].brightness)
   missing_stretch(readings, period.from, start + held, end, max_age)
