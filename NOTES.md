@@ -19,3 +19,16 @@
 6. A piece is over budget exactly when its exact total is above its budget, even by one
    millilux-second, and rounding never makes a piece look safer than it is.
 7. Input that can't be understood stops the report. It's never skipped, or read as darkness.
+
+## Other rules that a user would notice
+- Names of artworks and sensors have to match exactly, apart from spaces around them. Column names
+  may be in either case.
+- Artworks are reported in the order that they're first named. A file with none is refused.
+- A readings file may be empty. Readings from a sensor that no artwork uses still have to be valid.
+- A blank or negative brightness is refused, and so is a finer amount or time than the README
+  allows. Only the first mistake is reported, with its file and line.
+- A reading from before a display holds into it, until its age limit.
+- Conflicts and readings above the worst case are only warned of if they bear on a display. Warnings
+  don't change the exit code.
+- A readings file with no final line ending is used as it is, with a note on standard error, since
+  its last number may have been cut short.
