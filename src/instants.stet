@@ -6,8 +6,14 @@ pub const timestamp_form = "a time in whole seconds with a zone, such as 2027-03
 
 pub fn parse_timestamp(text: Str) -> Instant? {
   timestamp = time.Timestamp.parse(text) catch _ { return none }
-  (seconds, nanoseconds) = timestamp.to_parts()
-  if nanoseconds == 0 { seconds } else { none }
+  (seconds, _) = timestamp.to_parts()
+  if has_fraction(text) { none } else { seconds }
+}
+
+// This looks at the text, since a parsed Timestamp has lost any digits after the ninth.
+fn has_fraction(timestamp: Str) -> Bool {
+  (_, some(rest)) = timestamp.cut('.') else return false
+  rest.get(rest.skip(0, "0")) is some(byte) and byte.is_digit()
 }
 
 pub type DayEdge = start | end
