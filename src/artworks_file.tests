@@ -66,5 +66,6 @@ test "a row that makes no sense is refused" {
 
 test "a file with no artworks is refused" {
   expect parse("") fails InvalidInput { message: "there are no artworks", .. }
+  expect parse(" \n \n") fails InvalidInput { message: "there are no artworks", .. }
   expect parse_rows([]) fails InvalidInput { message: "there are no artworks", .. }
 }

@@ -26,6 +26,10 @@ test "a logger that wrote nothing has no readings" {
   expect hall_readings([each("", "\n", "time,sensor,lux\n")]) == []
 }
 
+test "a file of nothing but spaces has no readings" {
+  expect hall_readings([each(" ", " \n \n", "\t\r\n\t\r\n", "\u{feff}\n\u{a0}\n\u{200b}")]) == []
+}
+
 test "a brightness that can't be understood is refused, and never read as darkness" {
   lux = each("", "NaN", "ERR", "-1", "-0.001", "0.0004", "9223372036854775.808")
   expect one_row("1970-01-01T00:00:00Z,hall,{lux}") fails InvalidInput { line: 2, .. }

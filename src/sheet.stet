@@ -9,13 +9,12 @@ pub data InvalidInput { line: Int, message: Text }
 
 pub type Sheet { reader: csv.Reader }
 
-// The header has to name all of `columns`, and may have others. An empty file has no rows.
+// The header has to name all of `columns`, and may have others. A blank file has no rows.
 pub fn Sheet.new(text: Str, columns: [Str]) -> Sheet {
+  if text.is_blank() { return Sheet { reader: csv.reader("", ',') } }
   var reader = csv.named_reader(text, ',') catch e { fail malformed(e) }
   reader.rename_columns(name => unicode.trim(name).lower_ascii()) catch e { fail malformed(e) }
   sheet = Sheet { reader }
-  if text.is_blank() { return sheet }
-
   for column in columns {
     if not sheet.reader.names.any(name => name == column) {
       fail sheet.invalid("the header has no {column} column")
