@@ -37,11 +37,37 @@ test "rows with the same name are one artwork" {
   expect artworks.map(artwork => "{artwork.name} {artwork.displays.size}") == ["Print 2", "Map 1"]
 }
 
+test "a piece that moves takes its sensor and worst case from each row" {
+  [artwork] = parse_rows([
+    "Print,hall,2027-03-01,2027-03-31,100,50",
+    "Print,atrium,2027-04-01,2027-04-30,100,800",
+    "Print,hall,2027-05-01,2027-05-31,100,20",
+  ]) else panic("one piece")
+  expect artwork.displays.map(display => "{display.sensor} {display.worst_case}")
+    == ["hall 50000", "atrium 800000", "hall 20000"]
+}
+
+test "names are kept as written, apart from spaces around them" {
+  artworks = parse_rows([
+    "Print,Hall,2027-03-01,2027-03-31,100,50",
+    "print,hall,2027-03-01,2027-03-31,100,50",
+    " Print\u{a0},\tEast  Hall ,2027-04-01,2027-04-30,100,50",
+  ])
+  expect artworks.flat_map(
+    artwork => artwork.displays.map(shown => "{artwork.name}/{shown.sensor}")
+  ) == ["Print/Hall", "Print/East  Hall", "print/hall"]
+}
+
 test "an artwork can't have two budgets, or be in two places at once" {
   first = "Print,hall,2027-03-01,2027-03-31,100,50"
   expect parse_rows([first, "Print,hall,2027-04-01,2027-04-30,101,50"]) fails InvalidInput {
     line: 3,
     message: "\"Print\" has another budget on an earlier line",
+  }
+
+  expect parse_rows([first, "Print,hall,2027-04-01,2027-04-30,99,50"]) fails InvalidInput {
+    line: 3,
+    ..,
   }
 
   expect parse_rows([first, "Print,attic,2027-03-31,2027-04-30,100,50"]) fails InvalidInput {
@@ -60,6 +86,8 @@ test "a row that makes no sense is refused" {
     "Print,hall,2027-03-01,,100,50",
     "Print,hall,2027-03-01,2027-03-31,-1,50",
     "Print,hall,2027-03-01,2027-03-31,100,",
+    "Print,hall,2027-03-01,2027-03-31,100,-1",
+    "Print,hall,2027-03-01,2027-03-31,0.0001,50",
   )
   expect parse_rows([row]) fails InvalidInput { line: 2, .. }
 }

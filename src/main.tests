@@ -51,6 +51,24 @@ test "the exit code is 0 when every piece is within its budget" with scenarios {
   })
 }
 
+test "the exit code is 1 however many pieces are over budget, and whichever they are"
+    with scenarios {
+  // A day at the worst case costs 24 lux-hours.
+  budgets = [each(23, 24), each(23, 24), each(23, 24)]
+  over = budgets.count(allowed => allowed == 23)
+  var artworks = "artwork,sensor,from,to,budget_lux_hours,worst_case_lux\n"
+  for index, allowed in budgets {
+    artworks.add("Print {index},vault,2027-01-04,2027-01-04,{allowed},1\n")
+  }
+
+  with_example(() => {
+    write_file("three.csv", artworks)
+    outcome = run_command("three.csv readings.csv --max-age 2h")
+    expect outcome.stdout.contains("\nOver budget: {over} of 3\n")
+    expect outcome.exit_code == if over == 0 { 0 } else { 1 }
+  })
+}
+
 test "a last reading that may have been cut short is pointed out" with scenarios {
   with_example(() => {
     write_file("cut.csv", "time,sensor,lux\n2027-01-04T12:00:00Z,west,1")
@@ -65,6 +83,9 @@ test "a bad file is named, and there's no report" with scenarios {
     expect run_command("artworks.csv readings.csv bad.csv --max-age 2h") == refusal(
       `bad.csv:3: lux is "ERR", but must be a number from 0 to about 9e15, with at most 3 decimal places`
     )
+    write_file("latin1.csv", concat(["time,sensor,lux\n2027-01-04T12:00:00Z,caf", [0xe9], ",1\n"]))
+    expect run_command("artworks.csv latin1.csv readings.csv --max-age 2h")
+      == refusal("latin1.csv: it isn't UTF-8 text")
     expect run_command("readings.csv artworks.csv --max-age 2h")
       == refusal("readings.csv:1: the header has no artwork column")
     expect run_command("artworks.csv gone.csv --max-age 2h")
@@ -118,11 +139,22 @@ test "--as-of leaves out later display time, and still charges what was missing 
   })
 }
 
+test "a reading has to be valid even if no total needs it" with scenarios {
+  row = each("2027-01-04T09:00:00Z,unused,-1", "2030-01-01T00:00:00Z,west,-1")
+  with_example(() => {
+    write_file("bad.csv", "time,sensor,lux\n{row}\n")
+    expect run_command("artworks.csv bad.csv readings.csv --max-age 2h --as-of 2027-01-04")
+      == refusal(
+        `bad.csv:2: lux is "-1", but must be a number from 0 to about 9e15, with at most 3 decimal places`
+      )
+  })
+}
+
 test "--as-of takes a date to its end, and refuses what isn't a time" with scenarios {
   with_example(() => {
     command = "artworks.csv readings.csv --max-age 2h --as-of"
     expect run_command("{command} 2027-01-04").stdout.ends_with(example_report)
-    expect run_command("{command} yesterday")
+    expect run_command("{command} {each("yesterday", "2027-01-04T10:00:00.0000000001Z")}")
       == refusal("--as-of: must be a date, or a time in whole seconds with a zone (see --help)")
   })
 }

@@ -16,6 +16,11 @@ test "readings from several files are sorted by sensor and time" {
   expect hall_readings([first, second]) == [(5, 1), (60, 50_000)]
 }
 
+test "a sensor's name has to match exactly, apart from spaces around it" {
+  expect one_row("1970-01-01T00:00:00Z,{each("Hall", "HALL", "ha ll", "hall2", "hal")},1") == []
+  expect one_row("1970-01-01T00:00:00Z,\t hall\u{a0},1") == [(0, 1000)]
+}
+
 test "a spreadsheet's export is understood" {
   text =
     "\u{feff}Lux, Battery, Sensor, Time\r\n\r\n\"1.50\", low, hall , 1970-01-01 00:00:07.000Z\r\n"
