@@ -1,110 +1,330 @@
-// Compares the real command with a slow model of the spec, which shares no code with it. Everything
-// happens within one minute, at two sensors, so that readings often collide and straddle a display.
+// Compares all that the real command prints with a slow model of the spec, which shares no code
+// with it. Everything happens on a few ticks of a clock, at three sensors, so that readings often
+// collide and straddle a display.
 import random
 import tasks
-import server/scenarios { run_command, write_file }
+import server/scenarios { CommandResult, run_command, write_file }
 import ./artworks_file
 import ./main
 import ./readings_file { ReadingLog }
 
-type Room = east | west
-type Second = Int where 0 <= it <= 29
+// Names that differ only in their case are different names.
+table Room   | label: Str {
+  east       | "east"
+  other_east | "East"
+  west       | "west"
+}
+
+table Piece   | label: Str {
+  print       | "Print"
+  other_print | "print"
+  robe        | "Silk robe"
+}
+
+// How long a tick lasts. Four-hour ticks reach midnight, where a time can be written as a date.
+table Pace   | seconds: Int {
+  second     | 1
+  odd        | 67
+  four_hours | 14_400
+}
+
+// How a time is written. `date` is the same as `utc`, except at midnight where a date is allowed.
+table Style | offset_minutes: Int | suffix: Str {
+  utc       | 0                   | "Z"
+  date      | 0                   | "Z"
+  behind    | -300                | "-05:00"
+  ahead     | 345                 | ".000+05:45"
+}
+
+type Tick = Int where 0 <= it <= 18
+type Ticks = Int where 1 <= it <= 12
 type Brightness = Int where 0 <= it <= 2500  // in millilux
-type Budget = Int where 0 <= it <= 20        // in thousandths of a lux-hour
 
-data Sample { room: Room, at: Second, brightness: Brightness }
+// How far a budget is above what its piece uses, in thousandths of a lux-hour.
+type Margin = Int where -2 <= it <= 2
 
-data Showing {
+data Sample { room: Room, at: Tick, brightness: Brightness, style: Style }
+
+data Stay {
+  piece: Piece,
   room: Room,
-  from: Second,
-  extra_seconds: Second,
+  from: Tick,
+  length: Ticks,
   worst_case: Brightness,
-  budget: Budget,
+  style: Style,
 }
 
-fn timestamp(second: Int) -> Text { "2027-03-01T09:00:{second.zero_pad(2)}Z" }
+data AsOf { at: Tick, style: Style }
 
-fn decimal(thousandths: Int) -> Text { "{thousandths / 1000}.{(thousandths % 1000).zero_pad(3)}" }
-
-fn artworks_text(showing: Showing) -> Text {
-  period = "{timestamp(showing.from)},{timestamp(showing.from + showing.extra_seconds + 1)}"
-  "artwork,sensor,from,to,budget_lux_hours,worst_case_lux\n"
-    + "Print,{showing.room},{period},{decimal(showing.budget)},{decimal(showing.worst_case)}\n"
+data Museum {
+  pace: Pace,
+  first_stay: Stay,
+  more_stays: List<Stay>,
+  margins: [Margin; 3],
+  samples: List<Sample>,
+  max_age: Ticks,
+  as_of: AsOf?,
+  is_exact: Bool,
 }
 
-fn readings_text(samples: [Sample]) -> Text {
-  var text = "time,sensor,lux\n"
-  for sample in samples {
-    text.add("{timestamp(sample.at)},{sample.room},{decimal(sample.brightness)}\n")
+// The rows of the artworks file, which leave out a stay that would put a piece in two places.
+fn Museum.stays(self) -> List<Stay> {
+  var stays: List<Stay> = [@first_stay]
+  for stay in @more_stays {
+    is_busy = stays.any(other => {
+      other.piece == stay.piece
+        and other.from < stay.from + stay.length
+        and stay.from < other.from + other.length
+    })
+
+    if not is_busy { stays.push(stay) }
+  }
+
+  stays
+}
+
+// What the command is given.
+
+// Takes the seconds since the start of 27 February 2027.
+fn date_text(seconds: Int) -> Text {
+  day = 27 + seconds / 86_400
+  if day <= 28 { "2027-02-{day}" } else { "2027-03-{(day - 28).zero_pad(2)}" }
+}
+
+// Tick 0 is at the start of 28 February in UTC.
+fn Museum.seconds_at(self, tick: Int) -> Int { 86_400 + tick * @pace.seconds }
+
+fn Museum.timestamp(self, tick: Int, style: Style) -> Text {
+  local = @seconds_at(tick) + style.offset_minutes * 60
+  clock = [local / 3600 % 24, local / 60 % 60, local % 60].map(part => part.zero_pad(2))
+  "{date_text(local)}T{clock.join(":")}{style.suffix}"
+}
+
+// A date that ends something names the day before that midnight.
+fn Museum.boundary(self, tick: Int, style: Style, is_end: Bool) -> Text {
+  seconds = @seconds_at(tick)
+  if style != :date or seconds % 86_400 != 0 { return @timestamp(tick, style) }
+  date_text(if is_end { seconds - 1 } else { seconds })
+}
+
+fn decimal(thousandths: Int) -> Text {
+  sign = if thousandths < 0 { "-" } else { "" }
+  "{sign}{thousandths.abs() / 1000}.{(thousandths.abs() % 1000).zero_pad(3)}"
+}
+
+fn Museum.artworks_text(self) -> Text {
+  var text = "artwork,sensor,from,to,budget_lux_hours,worst_case_lux\n"
+  for stay in @stays() {
+    from = @boundary(stay.from, stay.style, is_end: false)
+    to = @boundary(stay.from + stay.length, stay.style, is_end: true)
+    amounts = "{decimal(@budget(stay.piece) / 3600)},{decimal(stay.worst_case)}"
+    text.add("{stay.piece.label},{stay.room.label},{from},{to},{amounts}\n")
   }
 
   text
 }
 
-// Looks back from `second` for the newest reading that isn't too old.
-fn model_brightness(samples: [Sample], room: Room, second: Int, max_age: Int) -> Int? {
-  for age in 0..max_age {
-    arrived = samples.filter(sample => sample.room == room and sample.at == second - age)
-    if arrived.max_by(sample => sample.brightness) is some(brightest) {
-      return brightest.brightness
-    }
+fn Museum.readings_text(self, samples: [Sample]) -> Text {
+  var text = "time,sensor,lux\n"
+  for sample in samples {
+    text.add(
+      "{@timestamp(sample.at, sample.style)},{sample.room.label},{decimal(sample.brightness)}\n"
+    )
+  }
+
+  text
+}
+
+fn Museum.options(self) -> Text {
+  var options = "--max-age {@max_age * @pace.seconds}s"
+  if @as_of is some(end) {
+    options.add(" --as-of {@boundary(end.at, end.style, is_end: true)}")
+  }
+
+  if @is_exact { options.add(" --exact") }
+  options
+}
+
+// What it should work out.
+
+// The first of the brightest.
+fn brightest(samples: [Sample]) -> Sample? {
+  samples.first_where(sample => samples.all(other => other.brightness <= sample.brightness))
+}
+
+// Looks back from `tick` for the newest reading that isn't too old.
+fn Museum.holding(self, room: Room, tick: Int) -> Sample? {
+  for age in 0..@max_age {
+    arrived = @samples.filter(sample => sample.room == room and sample.at == tick - age)
+    if not arrived.is_empty() { return brightest(arrived) }
   }
 
   none
 }
 
-// Returns the words of the artwork's row in an exact report.
-fn model_row(showing: Showing, samples: [Sample], max_age: Int) -> List<Text> {
-  var measured = 0, assumed = 0, missing = 0
-  for second in showing.from..=showing.from + showing.extra_seconds {
-    if model_brightness(samples, showing.room, second, max_age) is some(brightness) {
-      measured += brightness
-    } else {
-      assumed += showing.worst_case
-      missing += 1
+// One tick of display time, and the reading that holds during it.
+data Charge { stay: Stay, held: Sample? }
+
+fn Museum.charges(self, piece: Piece) -> List<Charge> {
+  var charges = List<Charge>()
+  for stay in @stays().filter(stay => stay.piece == piece) {
+    for tick in stay.from..stay.from + stay.length {
+      if @as_of is some(end) and tick >= end.at { continue }
+      charges.push(Charge { stay, held: @holding(stay.room, tick) })
     }
   }
 
-  budget = showing.budget * 3600
+  charges
+}
+
+fn Museum.measured(self, piece: Piece) -> Int {
+  @charges(piece).sum(charge => charge.held?.brightness else 0) * @pace.seconds
+}
+
+fn Museum.missing(self, piece: Piece) -> List<Charge> {
+  @charges(piece).filter(charge => charge.held is none)
+}
+
+fn Museum.assumed(self, piece: Piece) -> Int {
+  @missing(piece).sum(charge => charge.stay.worst_case) * @pace.seconds
+}
+
+fn Museum.used(self, piece: Piece) -> Int { @measured(piece) + @assumed(piece) }
+
+// Budgets are close to what's used, so that every verdict is a close call.
+fn Museum.budget(self, piece: Piece) -> Int {
+  max(@used(piece) / 3600 + @margins[Int(piece)], 0) * 3600
+}
+
+fn Museum.is_over(self, piece: Piece) -> Bool { @used(piece) > @budget(piece) }
+
+// What it should print.
+
+// Every figure here is under 1,000 lux-hours, so only exact ones have commas.
+fn Museum.figure(self, amount: Int, rounds_up: Bool) -> Text {
+  if @is_exact { return amount.with_commas() }
+  decimal(if rounds_up { amount.ceil_div(3600) } else { amount.floor_div(3600) })
+}
+
+fn length_text(seconds: Int) -> Text {
+  parts = [
+    "{seconds / 86_400}d",
+    "{seconds / 3600 % 24}h",
+    "{seconds / 60 % 60}m",
+    "{seconds % 60}s",
+  ]
+  if seconds == 0 { "none" } else { parts.filter(part => not part.starts_with("0")).join(" ") }
+}
+
+fn Museum.row(self, piece: Piece) -> List<Text> {
   [
-    "Print",
-    budget.with_commas(),
-    measured.with_commas(),
-    assumed.with_commas(),
-    (budget - measured - assumed).with_commas(),
-    if missing == 0 { "none" } else { "{missing}s" },
-    if measured + assumed > budget { "OVER" } else { "ok" },
+    piece.label,
+    @figure(@budget(piece), rounds_up: false),
+    @figure(@measured(piece), rounds_up: true),
+    @figure(@assumed(piece), rounds_up: true),
+    @figure(@budget(piece) - @used(piece), rounds_up: false),
+    length_text(@missing(piece).size * @pace.seconds),
+    if @is_over(piece) { "OVER" } else { "ok" },
   ]
 }
 
+fn line_up(rows: [List<Text>]) -> Text {
+  widths = List.filled_by(6, column => rows.map(row => row[column].size).max() else 0)
+  var text = ""
+  for row in rows {
+    text.add(row[0].pad_end(widths[0]))
+    for column in 1..6 { text.add("  {row[column].pad_start(widths[column])}") }
+    text.add("  {row[6]}\n")
+  }
+
+  text
+}
+
+fn Museum.warnings(self, piece: Piece, room: Room) -> List<Text> {
+  if not @samples.any(sample => sample.room == room) { return ["has no readings at all"] }
+  var conflicts = List<Int>(), too_bright = List<Sample>(), warnings = List<Text>()
+  for charge in @charges(piece).filter(charge => charge.stay.room == room) {
+    held = charge.held else continue
+    if held.brightness > charge.stay.worst_case { too_bright.push(held) }
+    if @samples.any(
+      other => other.room == room and other.at == held.at and other.brightness < held.brightness
+    ) {
+      conflicts.push_unique(held.at)
+    }
+  }
+
+  if conflicts.min() is some(first) {
+    how_often = if conflicts.size > 1 { "{conflicts.size} times, first" } else { "once," }
+    warnings.push(
+      "gave conflicting readings {how_often} at {@timestamp(first, :utc)}; the brightest was used"
+    )
+  }
+
+  if brightest(too_bright) is some(sample) {
+    lux = F64(sample.brightness) / 1000.0
+    warnings.push("read {lux} lux at {@timestamp(sample.at, :utc)}, which is above the worst case")
+  }
+
+  warnings
+}
+
+fn Museum.expected(self) -> CommandResult {
+  var pieces = List<Piece>(), warnings = "", stdout = ""
+  var rows: List<List<Text>> = [
+    ["Artwork", "Budget", "Measured", "Assumed", "Remaining", "Missing time", "Status"],
+  ]
+  for stay in @stays() { pieces.push_unique(stay.piece) }
+  for piece in pieces {
+    rows.push(@row(piece))
+    var rooms = List<Room>()
+    for stay in @stays().filter(stay => stay.piece == piece) { rooms.push_unique(stay.room) }
+    for room in rooms {
+      for warning in @warnings(piece, room) {
+        warnings.add("- {piece.label}: sensor {room.label} {warning}\n")
+      }
+    }
+  }
+
+  if @as_of is some(end) {
+    stdout.add(
+      "As of {@boundary(end.at, end.style, is_end: true)}: later display time isn't counted.\n"
+    )
+  }
+
+  unit = if @is_exact { "millilux-seconds" } else { "lux-hours" }
+  over = pieces.count(piece => @is_over(piece))
+  stdout.add("Light exposure in {unit}\n\n{line_up(rows)}\nOver budget: {over} of {pieces.size}\n")
+  if warnings != "" { stdout.add("\nWarnings\n{warnings}") }
+  CommandResult { exit_code: if over > 0 { 1 } else { 0 }, stdout }
+}
+
 test "the report matches the model, however the readings are shuffled, repeated and split" (
-  showing: Showing,
-  samples: List<Sample>,
-  extra_age: Second,
+  museum: Museum,
   seed: u8,
 ) with scenarios {
-  max_age = extra_age + 1
-  expected = model_row(showing, samples, max_age)
+  expected = museum.expected()
 
-  var rng = random.new(seed), mixed = samples + samples.filter(sample => sample.at % 2 == 0)
+  // A repeat may be written in another zone.
+  repeats = museum.samples
+    .filter(sample => sample.at % 2 == 0)
+    .map(sample => Sample { ..sample, style: :behind })
+  var rng = random.new(seed), mixed = museum.samples + repeats
   rng.shuffle(edit mixed)
   split = rng.below(mixed.size + 1)
 
   scenarios.run(main.main, autostart: false, () => {
-    write_file("art", artworks_text(showing))
-    write_file("all", readings_text(samples))
-    write_file("some", readings_text(mixed[..split]))
-    write_file("rest", readings_text(mixed[split..]))
+    write_file("art", museum.artworks_text())
+    write_file("all", museum.readings_text(museum.samples))
+    write_file("some", museum.readings_text(mixed[..split]))
+    write_file("rest", museum.readings_text(mixed[split..]))
 
-    outcome = run_command("art all --exact --max-age {max_age}s")
-    expect outcome.stdout.lines()[3].words().map(word => Text(word)) == expected
-    expect outcome.exit_code == if expected.has("OVER") { 1 } else { 0 }
-    expect run_command("art some rest --exact --max-age {max_age}s") == outcome
+    expect run_command("art all {museum.options()}") == expected
+    expect run_command("art some rest {museum.options()}") == expected
   })
 }
 
 // Changes one byte of a text, or cuts it off there.
-fn damage(text: Str, position: u8, new_byte: u8?) -> Text {
+fn damage(text: Str, position: u16, new_byte: u8?) -> Text {
   var bytes = copy text.bytes
   index = Int(position) % bytes.size
   if new_byte is some(byte) { bytes[index] = byte } else { bytes.truncate(index) }
@@ -112,19 +332,17 @@ fn damage(text: Str, position: u8, new_byte: u8?) -> Text {
 }
 
 test "a damaged file is read or refused, with no panic or hang" (
-  showing: Showing,
-  samples: [Sample; 3],
-  position: u8,
+  museum: Museum,
+  position: u16,
   new_byte: u8?,
 ) {
+  readings = damage(museum.readings_text(museum.samples), position, new_byte)
+  rows = damage(museum.artworks_text(), position, new_byte)
   tasks.isolated(limits: tasks.Limits { cpu: :total(1s), memory: 1 << 28 }, () => {
     var log = ReadingLog.new()
-    log.add_file(damage(readings_text(samples), position, new_byte)) catch _ {}
+    log.add_file(readings) catch _ {}
     sensors = log.into_sensors()
-    artworks = artworks_file.parse(damage(artworks_text(showing), position, new_byte)) catch _ {
-      []
-    }
-
+    artworks = artworks_file.parse(rows) catch _ { [] }
     for artwork in artworks { _ = artwork.assess(sensors, 10) }
   })
 }
