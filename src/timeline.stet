@@ -63,6 +63,15 @@ fn Timeline.seconds_held(self, index: Size, period: Period, max_age: MaxAge) -> 
 
 // Returns the readings that hold for some of the period, and any others from the same seconds.
 pub fn Timeline.bearing_on(self, period: Period, max_age: MaxAge) -> [Reading] {
+  claim in_order(result)
+  claim every reading in result {
+    @readings.has(reading) and bears_on(@readings, reading.at, period, max_age)
+  }
+
+  claim every reading in @readings {
+    if bears_on(@readings, reading.at, period, max_age) { result.has(reading) }
+  }
+
   if period.seconds() == 0 { return [] }
   arrived = @readings[..@readings.partition_point(reading => reading.at <= period.from)]
   start = if arrived.last() is some(last) and period.from - last.at < max_age {
@@ -72,5 +81,13 @@ pub fn Timeline.bearing_on(self, period: Period, max_age: MaxAge) -> [Reading] {
   }
 
   first = @readings.partition_point(reading => reading.at < start)
-  @readings[first..@readings.partition_point(reading => reading.at < period.until)]
+  bearing = @readings[first..@readings.partition_point(reading => reading.at < period.until)]
+  prove every reading in bearing { bears_on(@readings, reading.at, period, max_age) } by {
+    prove @readings.has(reading) and start <= reading.at < period.until
+
+    // A reading holds when it arrives, or else when the period begins.
+    prove latest(@readings, max(reading.at, period.from)) is some(held) and held.at == reading.at
+  }
+
+  bearing
 }

@@ -36,6 +36,13 @@ pub spec fn measured_light(readings: [Reading], from: Int, until: Int, max_age: 
   range_list(from, until).sum(second => brightness_at(readings, second, max_age) else 0)
 }
 
+// A reading that was taken at `at` is the one that holds for some second of the period.
+pub spec fn bears_on(readings: [Reading], at: Int, period: Period, max_age: Int) -> Bool {
+  any second in period.from..period.until {
+    latest(readings, second) is some(held) and held.at == at and second - at < max_age
+  }
+}
+
 // The two lists differ only in their order, and in how often a reading is repeated.
 pub spec fn same_readings(a: [Reading], b: [Reading]) -> Bool {
   (every reading in a { b.has(reading) }) and (every reading in b { a.has(reading) })
@@ -60,7 +67,7 @@ pub proof fn order_and_repeats_are_ignored(
 // The rest shows that a walk through ordered readings gives those totals. Each reading has a turn,
 // which lasts until the next one arrives. It holds for the first part, and the rest is missing.
 
-spec fn in_order(readings: [Reading]) -> Bool {
+pub spec fn in_order(readings: [Reading]) -> Bool {
   every i in 0..readings.size {
     every j in i..readings.size { yields_to(readings[i], readings[j]) }
   }

@@ -1,7 +1,9 @@
 // Finds what a conservator should look into. None of it changes a total.
+part warnings_spec
+
 import ./budget { Artwork, Display, Sensors }
 import ./instants
-import ./timeline { Reading }
+import ./timeline { Reading, Timeline, bears_on, in_order }
 import ./units { Instant, MaxAge, Millilux, Thousandths }
 
 // An artwork gets at most one warning of each kind for each of its sensors.
@@ -10,11 +12,7 @@ pub fn find(artwork: Artwork, sensors: Sensors, max_age: MaxAge) -> List<Text> {
   for sensor, displays in artwork.displays.group_by(display => display.sensor) {
     subject = "{artwork.name}: sensor {sensor}"
     if sensors.get(sensor) is some(timeline) {
-      var findings = Findings {}
-      for display in displays {
-        findings.add(timeline.bearing_on(display.period, max_age), display)
-      }
-
+      findings = Findings.of(timeline, displays, max_age)
       for finding in findings.describe() { problems.push("{subject} {finding}") }
     } else {
       problems.push("{subject} has no readings at all")
@@ -27,8 +25,89 @@ pub fn find(artwork: Artwork, sensors: Sensors, max_age: MaxAge) -> List<Text> {
 // `too_bright` is the brightest reading that was above the worst case of its display.
 type Findings { conflicts: Set<Instant> = Set(), too_bright: Reading? = none }
 
+fn Findings.of(timeline: Timeline, displays: [Display], max_age: MaxAge) -> Findings {
+  spec readings = timeline.readings
+
+  // A conflict is found just when it bears on a display.
+  claim every at: Instant {
+    result.conflicts.has(at)
+      == (disagree_at(readings, at)
+        and any display in displays { bears_on(readings, at, display.period, max_age) })
+  }
+
+  // The reading that's named was too bright for a display, and no brighter one was.
+  claim if result.too_bright is some(found) {
+    readings.has(found)
+      and any display in displays { is_too_bright(found, readings, display, max_age) }
+  }
+
+  claim every display in displays {
+    every reading in readings {
+      if is_too_bright(reading, readings, display, max_age) {
+        result.too_bright is some(found) and found.brightness >= reading.brightness
+      }
+    }
+  }
+
+  var findings = Findings {}
+  for index, display in displays {
+    invariant every at: Instant {
+      findings.conflicts.has(at)
+        == (disagree_at(readings, at)
+          and any done in displays[..index] { bears_on(readings, at, done.period, max_age) })
+    }
+
+    invariant if findings.too_bright is some(found) {
+      readings.has(found)
+        and any done in displays[..index] { is_too_bright(found, readings, done, max_age) }
+    }
+
+    invariant every done in displays[..index] {
+      every reading in readings {
+        if is_too_bright(reading, readings, done, max_age) {
+          findings.too_bright is some(found) and found.brightness >= reading.brightness
+        }
+      }
+    }
+
+    bearing = timeline.bearing_on(display.period, max_age)
+    prove every at: Instant {
+      disagree_at(bearing, at)
+        == (disagree_at(readings, at) and bears_on(readings, at, display.period, max_age))
+    }
+
+    findings.add(bearing, display)
+  }
+
+  findings
+}
+
 fn Findings.add(edit self, readings: [Reading], display: Display) {
+  proved require in_order(readings)
+  claim every at: Instant {
+    @conflicts.has(at) == ((old @conflicts).has(at) or disagree_at(readings, at))
+  }
+
+  claim @too_bright == old @too_bright
+    or (@too_bright is some(found)
+      and readings.has(found)
+      and found.brightness > display.worst_case)
+  claim if old @too_bright is some(earlier) {
+    @too_bright is some(found) and found.brightness >= earlier.brightness
+  }
+
+  claim every reading in readings {
+    if reading.brightness > display.worst_case {
+      @too_bright is some(found) and found.brightness >= reading.brightness
+    }
+  }
+
   for index, reading in readings {
+    invariant every at: Instant {
+      @conflicts.has(at)
+        == ((old @conflicts).has(at) or disagree_at(readings[..min(index + 1, readings.size)], at))
+    }
+
     if readings.get(index + 1) is some(next) and next.at == reading.at and next != reading {
       _ = @conflicts.add(reading.at)
     }
