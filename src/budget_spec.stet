@@ -1,7 +1,7 @@
 // What the budget's claims mean, and the harms that they rule out.
 part of budget
 
-spec fn readings_of(sensors: Sensors, sensor: Str) -> [timeline.Reading] {
+pub spec fn readings_of(sensors: Sensors, sensor: Str) -> [timeline.Reading] {
   if sensors.get(sensor) is some(found) { found.readings } else { [] }
 }
 

@@ -1,24 +1,66 @@
 // Reads files of sensor readings.
-import ./budget { Sensors }
-import ./sheet { Sheet }
-import ./timeline { Reading, Timeline }
+part readings_file_spec
+
+import ./budget { Sensors, readings_of }
+import ./sheet { Row, Sheet, rows_of }
+import ./timeline { Reading, Timeline, same_readings }
 
 // The readings from all the files so far, in the order that they came.
 pub type ReadingLog { by_sensor: Map<Text, List<Reading>> = Map() }
+  claim every _, readings in @by_sensor { readings.size > 0 }
 
-pub fn ReadingLog.new() -> ReadingLog { ReadingLog {} }
+pub fn ReadingLog.new() -> ReadingLog {
+  claim every sensor: Text { result.filed_under(sensor).size == 0 }
+
+  ReadingLog {}
+}
 
 pub fn ReadingLog.add_file(edit self, text: Str) {
+  // No row is skipped: each has to hold a reading, or the file is refused.
+  claim if succeeds {
+    every row in rows_of(text) { is_reading(row) }
+  }
+
+  // Each row's reading is filed under that row's sensor, and nothing else is added or lost.
+  claim if succeeds {
+    every sensor: Text {
+      @filed_under(sensor) == (old self).filed_under(sensor) + readings_in(rows_of(text), sensor)
+    }
+  }
+
   var rows = Sheet.new(text, ["time", "sensor", "lux"])
+  spec var done = List<Row>()
   while rows.next() {
+    invariant rows_of(text) == done + rows.rows_left()
+    invariant every row in done { is_reading(row) }
+    invariant every sensor: Text {
+      @filed_under(sensor) == (old self).filed_under(sensor) + readings_in(done, sensor)
+    }
+
+    spec done = done + [rows.row()]
     reading = Reading { at: rows.timestamp("time"), brightness: rows.lux("lux") }
     @by_sensor.get_or_insert(rows.name("sensor"), []).push(reading)
   }
 }
 
 pub fn ReadingLog.into_sensors(take self) -> Sensors {
+  claim every sensor: Text {
+    result.has(sensor) == ((old self).filed_under(sensor).size > 0)
+  }
+
+  claim every sensor: Text {
+    same_readings(readings_of(result, sensor), (old self).filed_under(sensor))
+  }
+
   var sensors = Sensors()
-  for sensor, readings in take @by_sensor { sensors[sensor] = Timeline.new(readings) }
+  for sensor, readings in take @by_sensor {
+    invariant every name, filed in sensors {
+      same_readings(filed.readings, (old self).filed_under(name))
+    }
+
+    sensors[sensor] = Timeline.new(readings)
+  }
+
   sensors
 }
 

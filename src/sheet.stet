@@ -1,5 +1,7 @@
 // Reads a CSV file a row at a time, by column name. Nothing is rounded or skipped: a cell that
 // isn't a whole number of seconds or thousandths is refused.
+part sheet_spec
+
 import csv
 import unicode
 import ./instants
@@ -8,9 +10,12 @@ import ./units { Instant, Millilux, MilliluxSeconds, Thousandths, seconds_per_ho
 pub data InvalidInput { line: Int, message: Text }
 
 pub type Sheet { reader: csv.Reader }
+  claim @reader.separator_byte() == ',' and not @reader.is_exact()
 
 // The header has to name all of `columns`, and may have others. A blank file has no rows.
 pub fn Sheet.new(text: Str, columns: [Str]) -> Sheet {
+  claim if succeeds { result.rows_left() == rows_of(text) }
+
   if text.is_blank() { return Sheet { reader: csv.reader("", ',') } }
   var reader = csv.named_reader(text, ',') catch e { fail malformed(e) }
   reader.rename_columns(name => unicode.trim(name).lower_ascii()) catch e { fail malformed(e) }
@@ -26,6 +31,9 @@ pub fn Sheet.new(text: Str, columns: [Str]) -> Sheet {
 
 // Moves to the next row, or returns false if there's none.
 pub fn Sheet.next(edit self) -> Bool {
+  claim if succeeds and result { (old self).rows_left() == [@row()] + @rows_left() }
+  claim if succeeds and not result { (old self).rows_left().size == 0 }
+
   @reader.next() catch e { fail malformed(e) }
 }
 
@@ -35,18 +43,30 @@ pub fn Sheet.invalid(self, message: Str) -> InvalidInput {
 }
 
 pub fn Sheet.name(self, column: Str) -> Str {
+  claim if @row().text(column) == "" { fails } else { succeeds and result == @row().text(column) }
+
   name = @cell(column)
   if name.is_empty() { fail @invalid("{column} is blank") }
   name
 }
 
-pub fn Sheet.lux(self, column: Str) -> Millilux { @thousandths(column) }
+pub fn Sheet.lux(self, column: Str) -> Millilux {
+  claim if succeeds {
+    @row().thousandths(column) == result
+  } else {
+    @row().thousandths(column) is none
+  }
+
+  @thousandths(column)
+}
 
 pub fn Sheet.lux_hours(self, column: Str) -> MilliluxSeconds {
   i128(@thousandths(column)) * seconds_per_hour
 }
 
 pub fn Sheet.timestamp(self, column: Str) -> Instant {
+  claim if succeeds { @row().timestamp(column) == result } else { @row().timestamp(column) is none }
+
   instants.parse_timestamp(@cell(column)) else fail @expected(column, instants.timestamp_form)
 }
 
@@ -61,6 +81,8 @@ fn Sheet.thousandths(self, column: Str) -> Int {
 }
 
 fn Sheet.cell(self, column: Str) -> Str {
+  claim result == @row().text(column)
+
   unicode.trim(@reader.get(column) else panic("the header was checked for this column"))
 }
 

@@ -1,0 +1,46 @@
+// What a file's rows say, as the claims about reading it see them.
+part of sheet
+
+// A row's cells as they're written, and the name of the column that each is in.
+pub spec data Row { columns: List<List<u8>>, cells: List<List<u8>> }
+
+// Every row below the header. How text splits into rows and cells is defined by the csv library.
+pub spec fn rows_of(text: Str) -> List<Row> {
+  lines = csv.table_of(csv.without_bom(text, true), ',')
+  if text.is_blank() or lines.size == 0 { return [] }
+  columns = lines[0].map(name => trimmed(name).lower_ascii().bytes)
+  lines[1..].map(cells => Row { columns, cells })
+}
+
+spec fn trimmed(cell: [u8]) -> Str {
+  if cell.size <= 1 << 48 and cell.utf8() is some(text) { unicode.trim(text) } else { "" }
+}
+
+pub spec fn Row.text(self, column: Str) -> Str {
+  index = @columns.find_where(name => name == column.bytes) else return ""
+  if @cells.get(index) is some(cell) { trimmed(cell) } else { "" }
+}
+
+// These are none if the cell can't be understood.
+
+pub spec fn Row.thousandths(self, column: Str) -> Int? {
+  if Thousandths.read(@text(column)) is some(number) and number.units >= 0 {
+    number.units
+  } else {
+    none
+  }
+}
+
+pub spec fn Row.timestamp(self, column: Str) -> Instant? { instants.parse_timestamp(@text(column)) }
+
+// The row that a sheet is at, and those that it hasn't reached.
+
+pub spec fn Sheet.row(self) -> Row {
+  Row { columns: @columns(), cells: @reader.row.map(cell => cell.bytes) }
+}
+
+pub spec fn Sheet.rows_left(self) -> List<Row> {
+  csv.table_of(@reader.remaining(), ',').map(cells => Row { columns: @columns(), cells })
+}
+
+spec fn Sheet.columns(self) -> List<List<u8>> { @reader.names.map(name => name.bytes) }
