@@ -52,8 +52,14 @@ pub fn ReadingLog.into_sensors(take self) -> Sensors {
     same_readings(readings_of(result, sensor), (old self).filed_under(sensor))
   }
 
-  var sensors = Sensors()
-  for sensor, readings in take @by_sensor {
+  claim result.keys().strictly_sorted((a, b) => a < b)
+
+  // They're put in order by name, so that nothing can tell which sensor reported first.
+  var entries = (take @by_sensor).into_list(), sensors = Sensors()
+  entries.sort_by(((sensor, _)) => sensor[..])
+  spec sorted = entries
+  for index, (sensor, readings) in take entries {
+    invariant sensors.keys() == sorted[..index].map(done => done.0)
     invariant every name, filed in sensors {
       same_readings(filed.readings, (old self).filed_under(name))
     }

@@ -6,9 +6,11 @@ import ./units { Instant, MaxAge, Millilux, MilliluxSeconds, Period }
 pub data Reading { at: Instant, brightness: Millilux }
 
 // The readings are ordered by time, and within a second by brightness. So all but the brightest
-// reading of a second are replaced at once, and repeats and conflicts need no code of their own.
+// reading of a second are replaced at once, and conflicts need no code of their own. Repeats are
+// dropped, so that there's only one timeline for any set of readings.
 pub type Timeline { pub readonly readings: List<Reading> }
   claim in_order(@readings)
+  claim every i in 1..@readings.size { @readings[i - 1] != @readings[i] }
 
 // The part of a period that readings cover, and the light that they measured in it.
 pub data Coverage { seconds: Int, light: MilliluxSeconds }
@@ -17,6 +19,7 @@ pub fn Timeline.new(take readings: List<Reading>) -> Timeline {
   claim same_readings(result.readings, old readings)
 
   readings.sort_by(reading => (reading.at, reading.brightness))
+  readings.dedup()
   Timeline { readings }
 }
 

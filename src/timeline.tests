@@ -29,6 +29,12 @@ test "the brightest of conflicting readings holds, and a repeat adds nothing" {
   expect measure([(120, 7), (110, 5), (120, 7), (110, 5)]) == (40, 10 * 5 + 30 * 7)
 }
 
+test "a repeat is dropped, and a conflict is kept" {
+  dim = Reading { at: 110, brightness: 2 }
+  bright = Reading { at: 110, brightness: 9 }
+  expect Timeline.new([bright, dim, bright, dim]).readings == [dim, bright]
+}
+
 test "the greatest brightness can last for ten thousand years" {
   all_time = Period { from: -62_167_219_200, until: 253_402_300_800 }
   timeline = Timeline.new([Reading { at: all_time.from, brightness: Int.max_value() }])
