@@ -1,14 +1,49 @@
 // Reads the file of artworks, which has a row for each time that a piece is on display.
+part artworks_file_spec
+
 import ./budget { Artwork, Display }
-import ./sheet { Sheet }
+import ./sheet { Row, Sheet, rows_of }
 import ./units { Period }
 
 // Returns the artworks in the order that they're first named.
 pub fn parse(text: Str) -> List<Artwork> {
+  // No row is skipped, and each piece has the budget that all of its rows give.
+  claim if succeeds {
+    every row in rows_of(text) {
+      any artwork in result { describes(row, artwork) }
+    }
+  }
+
+  // A piece has a display for each of its rows, with that row's sensor, times and worst case.
+  claim if succeeds {
+    every artwork in result {
+      artwork.displays.size > 0 and artwork.displays == displays_in(rows_of(text), artwork.name)
+    }
+  }
+
+  // No piece is listed twice, which would give it its budget twice.
+  claim if succeeds {
+    every later in 0..result.size {
+      every earlier in 0..later { result[earlier].name != result[later].name }
+    }
+  }
+
   var rows =
     Sheet.new(text, ["artwork", "sensor", "from", "to", "budget_lux_hours", "worst_case_lux"])
   var artworks = Map<Text, Artwork>()
+  spec var done = List<Row>()
   while rows.next() {
+    invariant rows_of(text) == done + rows.rows_left()
+    invariant every row in done {
+      artworks.get(row.text("artwork")) is some(piece) and describes(row, piece)
+    }
+
+    invariant every key, piece in artworks { piece.name == key and piece.displays.size > 0 }
+    invariant every key: Text {
+      displays_in(done, key) == if artworks.get(key) is some(piece) { piece.displays } else { [] }
+    }
+
+    spec done = done + [rows.row()]
     name = rows.name("artwork")
     allowed = rows.lux_hours("budget_lux_hours")
     edit artwork = artworks.get_or_insert(name, Artwork.new(name, allowed))
@@ -27,6 +62,8 @@ pub fn parse(text: Str) -> List<Artwork> {
 }
 
 fn parse_display(row: Sheet) -> Display {
+  claim if succeeds { display_in(row.row()) == result } else { display_in(row.row()) is none }
+
   from = row.date_or_timestamp("from", :start)
   until = row.date_or_timestamp("to", :end)
   if until <= from { fail row.invalid("the display has to end after it begins") }

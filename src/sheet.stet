@@ -61,6 +61,12 @@ pub fn Sheet.lux(self, column: Str) -> Millilux {
 }
 
 pub fn Sheet.lux_hours(self, column: Str) -> MilliluxSeconds {
+  claim if succeeds {
+    @row().thousandths(column) is some(number) and result == number * 3600
+  } else {
+    @row().thousandths(column) is none
+  }
+
   i128(@thousandths(column)) * seconds_per_hour
 }
 
@@ -71,6 +77,12 @@ pub fn Sheet.timestamp(self, column: Str) -> Instant {
 }
 
 pub fn Sheet.date_or_timestamp(self, column: Str, edge: instants.DayEdge) -> Instant {
+  claim if succeeds {
+    @row().date_or_timestamp(column, edge) == result
+  } else {
+    @row().date_or_timestamp(column, edge) is none
+  }
+
   instants.parse_date_or_timestamp(@cell(column), edge)
     else fail @expected(column, "a date, or {instants.timestamp_form}")
 }

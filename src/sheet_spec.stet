@@ -33,6 +33,10 @@ pub spec fn Row.thousandths(self, column: Str) -> Int? {
 
 pub spec fn Row.timestamp(self, column: Str) -> Instant? { instants.parse_timestamp(@text(column)) }
 
+pub spec fn Row.date_or_timestamp(self, column: Str, edge: instants.DayEdge) -> Instant? {
+  instants.parse_date_or_timestamp(@text(column), edge)
+}
+
 // The row that a sheet is at, and those that it hasn't reached.
 
 pub spec fn Sheet.row(self) -> Row {
