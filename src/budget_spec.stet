@@ -14,6 +14,12 @@ spec fn Display.missing_seconds(self, sensors: Sensors, max_age: Int) -> Int {
     .count(second => timeline.brightness_at(readings_of(sensors, @sensor), second, max_age) is none)
 }
 
+// All that an artwork's displays cost it, measured or not.
+pub spec fn Artwork.charge(self, sensors: Sensors, max_age: Int) -> Int {
+  @displays.sum(display => display.measured_light(sensors, max_age))
+    + @displays.sum(display => display.worst_case * display.missing_seconds(sensors, max_age))
+}
+
 // If the real light never exceeded the reading that held, or the worst case when none did, the
 // artwork is charged for at least the light that really fell on it.
 pub proof fn real_light_is_never_undercharged(

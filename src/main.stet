@@ -5,10 +5,12 @@ import cli
 import io
 import system
 import ./artworks_file
+import ./budget { Artwork, Sensors }
 import ./instants
 import ./readings_file { ReadingLog }
 import ./report
 import ./sheet
+import ./units { MaxAge }
 import ./warnings
 
 // Totals the light on each artwork against its budget, and charges missing time at the worst case.
@@ -53,6 +55,17 @@ fn load<T: Owned>(file: cli.File, parse: fn(Str) -> T fails sheet.InvalidInput) 
 data Outcome { text: Text, is_any_over_budget: Bool }
 
 fn run(options: Options) -> Outcome {
+  // There's no outcome unless every file was understood.
+  claim if succeeds {
+    artworks_file.parse returned _
+      and ReadingLog.add_file.calls.size == options.readings.size
+      and not ReadingLog.add_file failed _
+  }
+
+  claim if succeeds {
+    any judge returned judged { result.is_any_over_budget == judged.is_any_over_budget }
+  }
+
   var artworks = load(options.artworks, text => artworks_file.parse(text))
   var heading = ""
   if options.as_of is some(when) {
@@ -72,19 +85,30 @@ fn run(options: Options) -> Outcome {
     })
   }
 
-  sensors = log.into_sensors()
+  unit: report.Unit = if options.exact { :millilux_seconds } else { :lux_hours }
+  outcome = judge(artworks, log.into_sensors(), options.max_age.seconds(), unit)
+  Outcome { ..outcome, text: heading + outcome.text }
+}
 
-  max_age = options.max_age.seconds()
+fn judge(artworks: [Artwork], sensors: Sensors, max_age: MaxAge, unit: report.Unit) -> Outcome {
+  claim result.is_any_over_budget
+    == any artwork in artworks { artwork.charge(sensors, max_age) > artwork.budget }
+
   assessments = artworks.map(artwork => artwork.assess(sensors, max_age))
   problems = artworks.flat_map(artwork => warnings.find(artwork, sensors, max_age))
-  unit: report.Unit = if options.exact { :millilux_seconds } else { :lux_hours }
   Outcome {
-    text: heading + report.render(assessments, unit) + report.render_warnings(problems),
+    text: report.render(assessments, unit) + report.render_warnings(problems),
     is_any_over_budget: assessments.any(assessment => assessment.is_over_budget()),
   }
 }
 
 fn main() -> u8 {
+  claim if run failed _ { result == 2 and io.write_stdout never called }
+  claim every run returned outcome {
+    result
+      == if not io.write_stdout returned _ { 3 } else if outcome.is_any_over_budget { 1 } else { 0 }
+  }
+
   options = cli.read<Options>("lightbudget", reject_repeats: true) catch e { return cli.report(e) }
   outcome = run(options) catch e {
     return io.report(2, "lightbudget: {system.unquoted_line(e.message)}")
