@@ -93,6 +93,15 @@ test "a bad file is named, and there's no report" with scenarios {
   })
 }
 
+test "only the first mistake is reported, and it can't control the terminal" with scenarios {
+  with_example(() => {
+    write_file("bad.csv", "time,sensor,lux\n2027-01-04T12:00:00Z,west,\u{1b}[2K\nnever,west,1\n")
+    expect run_command("artworks.csv bad.csv gone.csv --max-age 2h") == refusal(
+      `bad.csv:2: lux is "\x1b[2K", but must be a number from 0 to about 9e15, with at most 3 decimal places`
+    )
+  })
+}
+
 test "the age limit has to be given once, in whole seconds" with scenarios {
   option = each(
     "",
@@ -105,6 +114,20 @@ test "the age limit has to be given once, in whole seconds" with scenarios {
   with_example(() => {
     outcome = run_command("artworks.csv readings.csv {option}")
     expect outcome.exit_code == 2 and outcome.stdout == "" and outcome.stderr.contains("--max-age")
+  })
+}
+
+test "a long age limit is kept to the second" with scenarios {
+  with_example(() => {
+    write_file("old.csv", "time,sensor,lux\n2026-01-04T23:59:59Z,vault,0\n")
+    expect run_command("artworks.csv old.csv --max-age 8760h").stdout.contains(" 1s  ok\n")
+  })
+}
+
+test "there's no report without a file of readings" with scenarios {
+  with_example(() => {
+    outcome = run_command("artworks.csv --max-age 2h")
+    expect outcome.exit_code == 2 and outcome.stdout == "" and outcome.stderr.contains("READINGS")
   })
 }
 

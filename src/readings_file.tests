@@ -56,6 +56,24 @@ test "a damaged row is refused" {
   expect one_row("1970-01-01T00:00:00Z{rest}") fails InvalidInput { line: 2, .. }
 }
 
+test "a stray piece of a file is empty or refused, and never a reading" {
+  pieces = ["", " ", "\n", "\r", ",", "\"", "\u{feff}", "time,sensor,lux\n"]
+  for a in pieces {
+    for b in pieces {
+      for c in pieces {
+        for d in pieces {
+          expect (hall_readings([a + b + c + d]) catch _ { [] }) == []
+        }
+      }
+    }
+  }
+}
+
+test "only a file with something after its last line ending may be cut short" {
+  expect may_be_cut_short("time,sensor,lux\n1970-01-01T00:00:00Z,hall,1")
+  expect not may_be_cut_short(each("", " ", "time,sensor,lux\n", "time,sensor,lux\r\n"))
+}
+
 test "a header has to name each column once" {
   header = each("time,sensor", "time,sensor,lux,LUX", "1970-01-01T00:00:00Z,hall,1")
   expect hall_readings([header]) fails InvalidInput { line: 1, .. }

@@ -30,6 +30,16 @@ test "the brightest reading above the worst case is pointed out" {
     == ["Print: sensor hall read 1.5 lux at 1970-01-01T00:00:25Z, which is above the worst case"]
 }
 
+test "of equally bright readings above the worst case, the first is named" {
+  expect warnings_for([(35, 1500), (25, 1500), (21, 1500)])
+    == ["Print: sensor hall read 1.5 lux at 1970-01-01T00:00:21Z, which is above the worst case"]
+}
+
+test "a warning can name the first and last seconds that can be written" {
+  expect instants.format(-62_167_219_200) == "0000-01-01T00:00:00Z"
+  expect instants.format(253_402_300_799) == "9999-12-31T23:59:59Z"
+}
+
 test "readings that never hold during a display are left out" {
   expect warnings_for([(10, 1), (10, 5000), (40, 1), (40, 5000)]) == []
   expect warnings_for([(19, 5000), (20, 1), (30, 5000), (32, 1)]) == []
