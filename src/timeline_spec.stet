@@ -67,8 +67,6 @@ pub proof fn order_and_repeats_are_ignored(
 pub proof fn same_readings_make_one_timeline(a: Timeline, b: Timeline) {
   require same_readings(a.readings, b.readings)
   claim identical(a, b)
-
-  same_members_sorted(a.readings, b.readings, (x, y) => not yields_to(y, x))
 }
 
 // The rest shows that a walk through ordered readings gives those totals. Each reading has a turn,

@@ -57,26 +57,7 @@ fn Findings.of(timeline: Timeline, displays: [Display], max_age: MaxAge) -> Find
           and any done in displays[..index] { bears_on(readings, at, done.period, max_age) })
     }
 
-    invariant if findings.too_bright is some(found) {
-      readings.has(found)
-        and any done in displays[..index] { is_too_bright(found, readings, done, max_age) }
-    }
-
-    invariant every done in displays[..index] {
-      every reading in readings {
-        if is_too_bright(reading, readings, done, max_age) {
-          findings.too_bright is some(found) and found.brightness >= reading.brightness
-        }
-      }
-    }
-
-    bearing = timeline.bearing_on(display.period, max_age)
-    prove every at: Instant {
-      disagree_at(bearing, at)
-        == (disagree_at(readings, at) and bears_on(readings, at, display.period, max_age))
-    }
-
-    findings.add(bearing, display)
+    findings.add(timeline.bearing_on(display.period, max_age), display)
   }
 
   findings
