@@ -90,7 +90,9 @@ fn run(options: Options) -> Outcome {
   Outcome { ..outcome, text: heading + outcome.text }
 }
 
-fn judge(artworks: [Artwork], sensors: Sensors, max_age: MaxAge, unit: report.Unit) -> Outcome {
+// The outcome depends on nothing but these arguments, so the same readings give the same report.
+fn judge(artworks: [Artwork], sensors: Sensors, max_age: MaxAge, unit: report.Unit) -> Outcome
+    uses nothing {
   claim result.is_any_over_budget
     == any artwork in artworks { artwork.charge(sensors, max_age) > artwork.budget }
 
