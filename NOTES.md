@@ -24,11 +24,16 @@
 - Names of artworks and sensors have to match exactly, apart from spaces around them. Column names
   may be in either case.
 - Artworks are reported in the order that they're first named. A file with none is refused.
-- A readings file may be empty. Readings from a sensor that no artwork uses still have to be valid.
+- A readings file may be empty, or hold nothing but spaces. Readings from a sensor that no artwork
+  uses still have to be valid.
 - A blank or negative brightness is refused, and so is a finer amount or time than the README
   allows. Only the first mistake is reported, with its file and line.
+- Extra zeros and exponents do no harm, so `1.5000`, `1.5e3` and `10:00:00.000Z`
+  are accepted. A leap second counts as the second after it.
 - A reading from before a display holds into it, until its age limit.
 - Conflicts and readings above the worst case are only warned of if they bear on a display. Warnings
   don't change the exit code.
+- Of equally bright readings above the worst case, a warning names the earliest in the first row of
+  artworks that has one.
 - A readings file with no final line ending is used as it is, with a note on standard error, since
   its last number may have been cut short.

@@ -44,24 +44,44 @@ overlap. They share the one budget.
 sensor has different readings for the same second, the brightest is used.
 
 ## How sure it is
-Proved, for all readings and displays once they've been read:
+**Proved, for every file that's accepted:**
+- No row is skipped. Each reading reaches the sensor with exactly the name in its row, and a sensor
+  gets no others.
+- Each row of artworks becomes one display of the piece that it names, with that row's own sensor,
+  times and worst case. A piece is listed once, with the budget that all of its rows give.
+
+These proofs take rows and cells as Stet's CSV library defines them, and stop at the cell. What time
+a date or timestamp stands for is only tested, and so is that a good file is accepted.
+
+**Proved, for all readings and displays:**
 - The totals are just what you'd get by looking at each second on display. It's charged at the
   latest reading if that's younger than the age limit (the brightest, in a tie), and otherwise at the
   worst case. No second is charged twice.
 - A display with no reading during it, or within the age limit before it, costs the full worst case.
 - If the real light never exceeded the reading that held, or the worst case when none did, the total
   is at least the light that really fell.
-- Shuffling or repeating a sensor's readings doesn't change a piece's totals.
+- However readings are shuffled, repeated or split between files, the report is made from the very
+  same data. So the totals, the warnings and the verdict can't change.
 - A piece is over budget exactly when its exact total is above its budget. Rounding goes toward
   caution, by less than one in the last digit, and the remainder is negative just when a piece is over.
 - Cutting displays off, as `--as-of` does, keeps exactly the seconds before that time.
+- The search for warnings looks at just the readings that hold during a display, and others from the
+  same seconds. It finds every conflict among them and no other, and the brightest reading that's
+  above its display's worst case.
+- Once the report is written, the exit code is 1 if any piece is over budget, and otherwise 0. If it
+  can't be written, the code is 3. If any file is refused, it's 2, and no report is printed.
 
-Only tested: reading the files and options, filing each reading under its sensor, the warnings, the
-printed text and the exit code. One test compares the whole command with a slow model, on generated
+These proofs stop at the numbers. **Only tested** are reading the options, handing the right files
+and options to the proved code, giving the search for warnings each sensor's displays, the warning
+of a silent sensor, the order of the pieces, and all the printed text.
+
+One test compares every byte of the report, and the exit code, with a slow model. It generates up to
+three pieces that move between sensors, dates and zones, `--as-of`, exact and rounded figures, and
 readings that are shuffled, repeated and split between files.
 
-Checked at run time: totals have 128 bits, and an overflow would stop the program. A test shows that
-the greatest brightness fits for all of the years 0 to 9999.
+**Checked at run time:** totals have 128 bits, and an overflow would stop the program. A test shows
+that the greatest brightness fits for all of the years 0 to 9999. That no input crashes the program
+isn't proved, but is tested on damaged files.
 
 A year of readings, one a minute from four sensors, takes under a second and about 90 MB for a few
 artworks, and about 7 seconds for 1,000 that are shown all year.
