@@ -50,8 +50,8 @@ sensor has different readings for the same second, the brightest is used.
 - Each row of artworks becomes one display of the piece that it names, with that row's own sensor,
   times and worst case. A piece is listed once, with the budget that all of its rows give.
 
-These proofs take rows and cells as Stet's CSV library defines them, and stop at the cell. What time
-a date or timestamp stands for is only tested, and so is that a good file is accepted.
+These proofs take rows and cells as Stet's CSV library defines them, and stop at the cell. What amount
+or time a cell stands for is only tested, and so is that a good file is accepted.
 
 **Proved, for all readings and displays:**
 - The totals are just what you'd get by looking at each second on display. It's charged at the
