@@ -77,6 +77,24 @@ test "a last reading that may have been cut short is pointed out" with scenarios
   })
 }
 
+test "a number that was cut short doesn't pass for a dim room" with scenarios {
+  artworks = "artwork,sensor,from,to,budget_lux_hours,worst_case_lux\n"
+    + "Print,hall,2027-01-04,2027-01-04,1000,100\n"
+  readings = "time,sensor,lux\n2027-01-04T00:00:00Z,hall,150\n"
+  problem = "the last line has no line ending, so it may be cut short: check it, and add one"
+  with_example(() => {
+    write_file("art.csv", artworks)
+    write_file("all.csv", readings)
+    expect run_command("art.csv all.csv --max-age 24h").exit_code == 1
+    expect run_command("art.csv readings.csv --max-age 24h").exit_code == 1
+
+    write_file("cut.csv", readings.trim_suffix("50\n"))
+    expect run_command("art.csv cut.csv --max-age 24h") == refusal("cut.csv:2: {problem}")
+    write_file("cut.csv", artworks.trim_suffix("00\n"))
+    expect run_command("cut.csv readings.csv --max-age 24h") == refusal("cut.csv:2: {problem}")
+  })
+}
+
 test "a bad file is named, and there's no report" with scenarios {
   with_example(() => {
     write_file("bad.csv", "time,sensor,lux\n\n2027-01-04T12:00:00Z,west,ERR\n")
