@@ -346,3 +346,46 @@ test "a damaged file is read or refused, with no panic or hang" (
     for artwork in artworks { _ = artwork.assess(sensors, 10) }
   })
 }
+
+// Moves each line's first `count` cells to its end.
+fn rotate_columns(text: Str, count: Int) -> Text {
+  var rotated = ""
+  for line in text.lines() {
+    cells = line.split(',').list()
+    rotated.add((cells[count..] + cells[..count]).join(",") + "\n")
+  }
+
+  rotated
+}
+
+// Cuts a file at each byte of its last row. What's left has to be refused, or mean the same as the
+// file does with all of that row or none of it.
+fn check_cuts<T: Equal + Owned>(text: Str, meaning: fn(Str) -> T?) {
+  start = (text.trim_end().find_last('\n') else panic("there's a header and a row")) + 1
+  whole = meaning(text)
+  without_row = meaning(text[..start])
+  expect whole is not none
+  for end in start..text.size {
+    left = meaning(text[..end])
+    expect left is none or left == whole or left == without_row
+  }
+}
+
+test "a file of readings that's cut short says nothing that the whole file didn't" (
+  museum: Museum,
+  last: Sample,
+) {
+  text = rotate_columns(museum.readings_text(museum.samples + [last]), each(0..3))
+  check_cuts(text, left => {
+    var log = ReadingLog.new()
+    log.add_file(left) catch _ { return none }
+    some(log.into_sensors())
+  })
+}
+
+test "a file of artworks that's cut short says nothing that the whole file didn't" (
+  museum: Museum,
+) {
+  text = rotate_columns(museum.artworks_text(), each(0..6))
+  check_cuts(text, left => some(artworks_file.parse(left)) catch _ { none })
+}
