@@ -35,5 +35,3 @@
   don't change the exit code.
 - Of equally bright readings above the worst case, a warning names the earliest in the first row of
   artworks that has one.
-- A readings file with no final line ending is used as it is, with a note on standard error, since
-  its last number may have been cut short.

@@ -33,7 +33,8 @@ report couldn't be written. A piece that has used exactly its budget isn't over.
 ## The files
 They're CSV in UTF-8, with a header. Columns may come in any order, and others are ignored. Amounts
 have at most three decimal places. Timestamps have whole seconds and a zone, as in
-`2027-03-01T09:30:00Z` or `2027-03-01T09:30:00-05:00`.
+`2027-03-01T09:30:00Z` or `2027-03-01T09:30:00-05:00`. The last line needs a line ending, since a file
+that was cut short in the middle of `150` would otherwise read as 1 lux.
 
 **Artworks** has the columns `artwork,sensor,from,to,budget_lux_hours,worst_case_lux`. `from` and
 `to` are timestamps or dates. A date is a whole day in UTC, and the `to` day is included. For a piece

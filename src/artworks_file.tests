@@ -1,7 +1,7 @@
 import ./sheet { InvalidInput }
 
 fn parse_rows(rows: [Str]) -> List<Artwork> {
-  parse("artwork,sensor,from,to,budget_lux_hours,worst_case_lux\n" + rows.join("\n"))
+  parse("artwork,sensor,from,to,budget_lux_hours,worst_case_lux\n" + rows.join("\n") + "\n")
 }
 
 fn period_of(from: Str, to: Str) -> Period {

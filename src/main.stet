@@ -75,15 +75,7 @@ fn run(options: Options) -> Outcome {
   }
 
   var log = ReadingLog.new()
-  for file in options.readings {
-    load(file, text => {
-      log.add_file(text)
-      if readings_file.may_be_cut_short(text) {
-        name = system.unquoted_line(file.text())
-        Log.line("lightbudget: {name}: the last line has no line ending, so check that it's whole")
-      }
-    })
-  }
+  for file in options.readings { load(file, text => log.add_file(text)) }
 
   unit: report.Unit = if options.exact { :millilux_seconds } else { :lux_hours }
   outcome = judge(artworks, log.into_sensors(), options.max_age.seconds(), unit)

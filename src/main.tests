@@ -69,14 +69,6 @@ test "the exit code is 1 however many pieces are over budget, and whichever they
   })
 }
 
-test "a last reading that may have been cut short is pointed out" with scenarios {
-  with_example(() => {
-    write_file("cut.csv", "time,sensor,lux\n2027-01-04T12:00:00Z,west,1")
-    expect run_command("artworks.csv cut.csv --max-age 2h").stderr
-      == "lightbudget: cut.csv: the last line has no line ending, so check that it's whole\n"
-  })
-}
-
 test "a number that was cut short doesn't pass for a dim room" with scenarios {
   artworks = "artwork,sensor,from,to,budget_lux_hours,worst_case_lux\n"
     + "Print,hall,2027-01-04,2027-01-04,1000,100\n"

@@ -69,7 +69,3 @@ pub fn ReadingLog.into_sensors(take self) -> Sensors {
 
   sensors
 }
-
-// A logger that dies while it writes "150" leaves "1", which still looks like a reading. Some
-// editors leave off the last line ending too, so this is no reason to refuse the file.
-pub fn may_be_cut_short(text: Str) -> Bool { not text.is_blank() and not text.ends_with("\n") }

@@ -12,7 +12,7 @@ fn one_row(row: Str) -> List<(Int, Int)> { hall_readings(["time,sensor,lux\n{row
 
 test "readings from several files are sorted by sensor and time" {
   first = "time,sensor,lux\n1970-01-01T00:01:00Z,hall,50\n1970-01-01T00:00:30Z,attic,9\n"
-  second = "time,sensor,lux\n1970-01-01T01:00:05+01:00,hall,0.001"
+  second = "time,sensor,lux\n1970-01-01T01:00:05+01:00,hall,0.001\n"
   expect hall_readings([first, second]) == [(5, 1), (60, 50_000)]
 }
 
@@ -28,7 +28,7 @@ test "a spreadsheet's export is understood" {
 }
 
 test "a logger that wrote nothing has no readings" {
-  expect hall_readings([each("", "\n", "time,sensor,lux\n")]) == []
+  expect hall_readings([each("", "\n", "time,sensor,lux\n", "time,sensor,lux\r\n")]) == []
 }
 
 test "a file of nothing but spaces has no readings" {
@@ -69,12 +69,14 @@ test "a stray piece of a file is empty or refused, and never a reading" {
   }
 }
 
-test "only a file with something after its last line ending may be cut short" {
-  expect may_be_cut_short("time,sensor,lux\n1970-01-01T00:00:00Z,hall,1")
-  expect not may_be_cut_short(each("", " ", "time,sensor,lux\n", "time,sensor,lux\r\n"))
+test "a last line with no line ending is refused, after any earlier mistake" {
+  row = "1970-01-01T00:00:00Z,hall,1"
+  expect hall_readings(["time,sensor,lux"]) fails InvalidInput { line: 1, .. }
+  expect hall_readings(["time,sensor,lux\n{row}\n\n{row}"]) fails InvalidInput { line: 4, .. }
+  expect hall_readings(["time,sensor,lux\n{row}x\n{row}"]) fails InvalidInput { line: 2, .. }
 }
 
 test "a header has to name each column once" {
   header = each("time,sensor", "time,sensor,lux,LUX", "1970-01-01T00:00:00Z,hall,1")
-  expect hall_readings([header]) fails InvalidInput { line: 1, .. }
+  expect hall_readings(["{header}\n"]) fails InvalidInput { line: 1, .. }
 }

@@ -9,7 +9,8 @@ import ./units { Instant, Millilux, MilliluxSeconds, Thousandths, seconds_per_ho
 
 pub data InvalidInput { line: Int, message: Text }
 
-pub type Sheet { reader: csv.Reader }
+// `unended_line` is the number of the last line, if it has no line ending.
+pub type Sheet { reader: csv.Reader, unended_line: Int? = none }
   claim @reader.separator_byte() == ',' and not @reader.is_exact()
 
 // The header has to name all of `columns`, and may have others. A blank file has no rows.
@@ -19,7 +20,8 @@ pub fn Sheet.new(text: Str, columns: [Str]) -> Sheet {
   if text.is_blank() { return Sheet { reader: csv.reader("", ',') } }
   var reader = csv.named_reader(text, ',') catch e { fail malformed(e) }
   reader.rename_columns(name => unicode.trim(name).lower_ascii()) catch e { fail malformed(e) }
-  sheet = Sheet { reader }
+  unended_line: Int? = if text.ends_with("\n") { none } else { text.count("\n") + 1 }
+  sheet = Sheet { reader, unended_line }
   for column in columns {
     if not sheet.reader.names.any(name => name == column) {
       fail sheet.invalid("the header has no {column} column")
@@ -34,7 +36,18 @@ pub fn Sheet.next(edit self) -> Bool {
   claim if succeeds and result { (old self).rows_left() == [@row()] + @rows_left() }
   claim if succeeds and not result { (old self).rows_left().size == 0 }
 
-  @reader.next() catch e { fail malformed(e) }
+  has_row = @reader.next() catch e { fail malformed(e) }
+
+  // A logger that dies while it writes "150" leaves "1", and nothing else shows that it did. This
+  // waits until the end, so that an earlier mistake is reported first.
+  if not has_row and @unended_line is some(line) {
+    fail InvalidInput {
+      line,
+      message: "the last line has no line ending, so it may be cut short: check it, and add one",
+    }
+  }
+
+  has_row
 }
 
 // Makes a failure that points at the current row.
