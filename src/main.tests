@@ -87,6 +87,21 @@ test "a number that was cut short doesn't pass for a dim room" with scenarios {
   })
 }
 
+test "ditto marks in a column of notes don't hide a piece that's over budget" with scenarios {
+  rows = [
+    "artwork,sensor,from,to,budget_lux_hours,worst_case_lux,lender",
+    "Print,hall,2027-01-04,2027-01-04,5000,100,Tate",
+    "Map,hall,2027-01-04,2027-01-04,5000,100,\"",
+    "Robe,hall,2027-01-04,2027-01-04,10,100,\"",
+  ]
+  with_example(() => {
+    write_file("ditto.csv", rows.join("\n") + "\n")
+    expect run_command("ditto.csv readings.csv --max-age 2h") == refusal(
+      "ditto.csv:3: a quoted cell runs on into what looks like another row, so check its quotes"
+    )
+  })
+}
+
 test "a bad file is named, and there's no report" with scenarios {
   with_example(() => {
     write_file("bad.csv", "time,sensor,lux\n\n2027-01-04T12:00:00Z,west,ERR\n")
