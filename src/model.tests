@@ -5,6 +5,7 @@ import random
 import tasks
 import server/scenarios { CommandResult, run_command, write_file }
 import ./artworks_file
+import ./budget { Artwork, Sensors }
 import ./main
 import ./readings_file { ReadingLog }
 
@@ -347,6 +348,18 @@ test "a damaged file is read or refused, with no panic or hang" (
   })
 }
 
+// What a file means, or none if it's refused.
+
+fn sensors_in(text: Str) -> Sensors? {
+  var log = ReadingLog.new()
+  log.add_file(text) catch _ { return none }
+  log.into_sensors()
+}
+
+fn artworks_in(text: Str) -> List<Artwork>? {
+  some(artworks_file.parse(text)) catch _ { none }
+}
+
 // Moves each line's first `count` cells to its end.
 fn rotate_columns(text: Str, count: Int) -> Text {
   var rotated = ""
@@ -376,16 +389,45 @@ test "a file of readings that's cut short says nothing that the whole file didn'
   last: Sample,
 ) {
   text = rotate_columns(museum.readings_text(museum.samples + [last]), each(0..3))
-  check_cuts(text, left => {
-    var log = ReadingLog.new()
-    log.add_file(left) catch _ { return none }
-    some(log.into_sensors())
-  })
+  check_cuts(text, sensors_in)
 }
 
 test "a file of artworks that's cut short says nothing that the whole file didn't" (
   museum: Museum,
 ) {
   text = rotate_columns(museum.artworks_text(), each(0..6))
-  check_cuts(text, left => some(artworks_file.parse(left)) catch _ { none })
+  check_cuts(text, artworks_in)
+}
+
+// What someone might put in a column of their own.
+table Note  | cell: Str                  | is_stray: Bool {
+  empty     | ""                         | false
+  plain     | "on loan"                  | false
+  list      | `"a, b, c, d, e, f, g, h"` | false
+  two_lines | "\"on loan,\nfrom Tate\""  | false
+  ditto     | `"`                        | true
+  unclosed  | `"on loan`                 | true
+  inches    | `12"`                      | true
+}
+
+// Adds a column of notes, from the header down. The file has to mean what it did, though it may be
+// refused for a stray quote.
+fn check_notes<T: Equal + Owned>(text: Str, notes: [Note], meaning: fn(Str) -> T?) {
+  is_first = each(true, false)
+  var noted = ""
+  for index, line in text.lines() {
+    note = notes.get(index) else Note.empty
+    noted.add(if is_first { "{note.cell},{line}\n" } else { "{line},{note.cell}\n" })
+  }
+
+  found = meaning(noted)
+  expect found == meaning(text) or (found is none and notes.any(note => note.is_stray))
+}
+
+test "a column of notes can't hide a reading" (museum: Museum, notes: [Note; 4]) {
+  check_notes(museum.readings_text(museum.samples), notes, sensors_in)
+}
+
+test "a column of notes can't hide a display" (museum: Museum, notes: [Note; 4]) {
+  check_notes(museum.artworks_text(), notes, artworks_in)
 }
