@@ -28,6 +28,8 @@
   uses still have to be valid.
 - A blank or negative brightness is refused, and so is a finer amount or time than the README
   allows. Only the first mistake is reported, with its file and line.
+- A quoted cell may have several lines, unless it also has as many commas as a row does. That's what
+  two stray quotes make of the rows between them, so the file is refused.
 - Extra zeros and exponents do no harm, so `1.5000`, `1.5e3` and `10:00:00.000Z`
   are accepted. A leap second counts as the second after it.
 - A reading from before a display holds into it, until its age limit.

@@ -76,6 +76,12 @@ test "a last line with no line ending is refused, after any earlier mistake" {
   expect hall_readings(["time,sensor,lux\n{row}x\n{row}"]) fails InvalidInput { line: 2, .. }
 }
 
+test "a note of several lines is refused only if it has the commas of a whole row" {
+  start = "time,sensor,lux,note\n1970-01-01T00:00:00Z,hall,1"
+  expect hall_readings(["{start},\"a, b,\nc\"\n"]) == [(0, 1000)]
+  expect hall_readings(["{start},\"a, b,\nc, d\"\n"]) fails InvalidInput { line: 2, .. }
+}
+
 test "a header has to name each column once" {
   header = each("time,sensor", "time,sensor,lux,LUX", "1970-01-01T00:00:00Z,hall,1")
   expect hall_readings(["{header}\n"]) fails InvalidInput { line: 1, .. }

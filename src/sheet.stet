@@ -19,6 +19,7 @@ pub fn Sheet.new(text: Str, columns: [Str]) -> Sheet {
 
   if text.is_blank() { return Sheet { reader: csv.reader("", ',') } }
   var reader = csv.named_reader(text, ',') catch e { fail malformed(e) }
+  refuse_hidden_rows(reader.names, reader.line)
   reader.rename_columns(name => unicode.trim(name).lower_ascii()) catch e { fail malformed(e) }
   unended_line: Int? = if text.ends_with("\n") { none } else { text.count("\n") + 1 }
   sheet = Sheet { reader, unended_line }
@@ -37,6 +38,7 @@ pub fn Sheet.next(edit self) -> Bool {
   claim if succeeds and not result { (old self).rows_left().size == 0 }
 
   has_row = @reader.next() catch e { fail malformed(e) }
+  if has_row { refuse_hidden_rows(@reader.row, @reader.line) }
 
   // A logger that dies while it writes "150" leaves "1", and nothing else shows that it did. This
   // waits until the end, so that an earlier mistake is reported first.
@@ -113,6 +115,17 @@ fn Sheet.cell(self, column: Str) -> Str {
 
 fn Sheet.expected(self, column: Str, form: Str) -> InvalidInput {
   @invalid("{column} is \"{@cell(column)}\", but must be {form}")
+}
+
+// Two stray quotes in a column, such as ditto marks, make one cell of all that's between them. That
+// cell then has a line break and at least a row's worth of commas, which a real note seldom does.
+fn refuse_hidden_rows(cells: [Text], line: Int) {
+  if cells.any(cell => cell.has('\n') and cell.count(",") >= cells.size - 1) {
+    fail InvalidInput {
+      line,
+      message: "a quoted cell runs on into what looks like another row, so check its quotes",
+    }
+  }
 }
 
 fn malformed(problem: csv.ParseError) -> InvalidInput {
