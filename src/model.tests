@@ -431,3 +431,54 @@ test "a column of notes can't hide a reading" (museum: Museum, notes: [Note; 4])
 test "a column of notes can't hide a display" (museum: Museum, notes: [Note; 4]) {
   check_notes(museum.artworks_text(), notes, artworks_in)
 }
+
+// Parts of a name, each with another way to write it that a reader can't tell apart.
+table Fragment | usual: Str | other: Str {
+  accent       | "\u{e9}"   | "e\u{301}"
+  hangul       | "\u{d55c}" | "\u{1112}\u{1161}\u{11ab}"
+  no_break     | "a b"      | "a\u{a0}b"
+  two_spaces   | "a b"      | "a  b"
+  soft_hyphen  | "ab"       | "a\u{ad}b"
+  zero_width   | "a"        | "\u{200b}a"
+  direction    | "a"        | "a\u{200e}"
+  hidden_space | "a b"      | "a \u{2060} b"
+  split_accent | "\u{e9}"   | "e\u{200d}\u{301}"
+}
+
+data Spelling { fragments: [(Fragment, Bool); 3] }
+
+fn Spelling.usual(self) -> Text { @fragments.map(((fragment, _)) => fragment.usual).join("") }
+
+fn Spelling.typed(self) -> Text {
+  @fragments
+    .map(((fragment, is_other)) => if is_other { fragment.other } else { fragment.usual })
+    .join("")
+}
+
+// `file` makes a file of two rows from their names. Names that look the same never stand for two
+// things, though they may be refused, and names that look different always do.
+fn check_names(spelling: Spelling, file: fn(Str, Str) -> Text, count: fn(Str) -> Int?) {
+  (usual, typed) = (spelling.usual(), spelling.typed())
+  expect (count(file(usual, typed)) else 1) == 1
+  expect (count(file(typed, usual)) else 1) == 1
+  expect count(file(typed, typed)) == 1
+  for other in ["{usual}s", "{usual} s", "{usual}\u{300}"] { expect count(file(typed, other)) == 2 }
+}
+
+test "pieces are told apart only by what a reader can see" (spelling: Spelling) {
+  check_names(
+    spelling,
+    (first, second) => "artwork,sensor,from,to,budget_lux_hours,worst_case_lux\n"
+      + "{first},hall,2027-03-01,2027-03-01,1,1\n{second},hall,2027-03-02,2027-03-02,1,1\n",
+    text => artworks_in(text)?.size,
+  )
+}
+
+test "sensors are told apart only by what a reader can see" (spelling: Spelling) {
+  check_names(
+    spelling,
+    (first, second) => "time,sensor,lux\n"
+      + "2027-03-01T00:00:00Z,{first},1\n2027-03-02T00:00:00Z,{second},1\n",
+    text => sensors_in(text)?.size,
+  )
+}
