@@ -23,6 +23,8 @@
 ## Other rules that a user would notice
 - Names of artworks and sensors have to match exactly, apart from spaces around them. Column names
   may be in either case.
+- Two artworks, or two sensors in the readings, are refused if their names differ only in invisible
+  characters, in the kind or number of spaces between words, or in how an accent is encoded.
 - Artworks are reported in the order that they're first named. A file with none is refused.
 - A readings file may be empty, or hold nothing but spaces. Readings from a sensor that no artwork
   uses still have to be valid.

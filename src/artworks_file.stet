@@ -2,6 +2,7 @@
 part artworks_file_spec
 
 import ./budget { Artwork, Display }
+import ./names { Names }
 import ./sheet { Row, Sheet, rows_of }
 import ./units { Period }
 
@@ -30,7 +31,7 @@ pub fn parse(text: Str) -> List<Artwork> {
 
   var rows =
     Sheet.new(text, ["artwork", "sensor", "from", "to", "budget_lux_hours", "worst_case_lux"])
-  var artworks = Map<Text, Artwork>()
+  var artworks = Map<Text, Artwork>(), names = Names.new()
   spec var done = List<Row>()
   while rows.next() {
     invariant rows_of(text) == done + rows.rows_left()
@@ -44,6 +45,7 @@ pub fn parse(text: Str) -> List<Artwork> {
     }
 
     spec done = done + [rows.row()]
+    names.add(rows, "artwork")
     name = rows.name("artwork")
     allowed = rows.lux_hours("budget_lux_hours")
     edit artwork = artworks.get_or_insert(name, Artwork.new(name, allowed))

@@ -2,11 +2,12 @@
 part readings_file_spec
 
 import ./budget { Sensors, readings_of }
+import ./names { Names }
 import ./sheet { Row, Sheet, rows_of }
 import ./timeline { Reading, Timeline, same_readings }
 
 // The readings from all the files so far, in the order that they came.
-pub type ReadingLog { by_sensor: Map<Text, List<Reading>> = Map() }
+pub type ReadingLog { by_sensor: Map<Text, List<Reading>> = Map(), names: Names = Names.new() }
   claim every _, readings in @by_sensor { readings.size > 0 }
 
 pub fn ReadingLog.new() -> ReadingLog {
@@ -39,7 +40,13 @@ pub fn ReadingLog.add_file(edit self, text: Str) {
 
     spec done = done + [rows.row()]
     reading = Reading { at: rows.timestamp("time"), brightness: rows.lux("lux") }
-    @by_sensor.get_or_insert(rows.name("sensor"), []).push(reading)
+    name = rows.name("sensor")
+    if edit @by_sensor.get(name) is some(readings) {
+      readings.push(reading)
+    } else {
+      @names.add(rows, "sensor")
+      @by_sensor[name] = [reading]
+    }
   }
 }
 
