@@ -66,15 +66,17 @@ or time a cell stands for is only tested, and so is that a good file is accepted
 - A piece is over budget exactly when its exact total is above its budget. Rounding goes toward
   caution, by less than one in the last digit, and the remainder is negative just when a piece is over.
 - Cutting displays off, as `--as-of` does, keeps exactly the seconds before that time.
+- Every piece that was read is judged, with the age limit that was given. Only `--as-of` can take
+  away any of its display time.
 - The search for warnings looks at just the readings that hold during a display, and others from the
   same seconds. It finds every conflict among them and no other, and the brightest reading that's
   above its display's worst case.
 - Once the report is written, the exit code is 1 if any piece is over budget, and otherwise 0. If it
   can't be written, the code is 3. If any file is refused, it's 2, and no report is printed.
 
-These proofs stop at the numbers. **Only tested** are reading the options, handing the right files
-and options to the proved code, giving the search for warnings each sensor's displays, the warning
-of a silent sensor, the order of the pieces, and all the printed text.
+These proofs stop at the numbers. **Only tested** are reading the options, opening the right files
+and passing on all of their readings, giving the search for warnings each sensor's displays, the
+warning of a silent sensor, the order of the pieces, and all the printed text.
 
 One test compares every byte of the report, and the exit code, with a slow model. It generates up to
 three pieces that move between sensors, dates and zones, `--as-of`, exact and rounded figures, and

@@ -66,6 +66,12 @@ fn run(options: Options) -> Outcome {
     any judge returned judged { result.is_any_over_budget == judged.is_any_over_budget }
   }
 
+  // Every piece in the file is judged, with the user's age limit, and cut off only by --as-of.
+  claim before judge(judged, _, max_age, _) {
+    max_age == options.max_age.seconds()
+      and any artworks_file.parse returned parsed { judged == counted(parsed, options.as_of) }
+  }
+
   var artworks = load(options.artworks, text => artworks_file.parse(text))
   var heading = ""
   if options.as_of is some(when) {
@@ -80,6 +86,12 @@ fn run(options: Options) -> Outcome {
   unit: report.Unit = if options.exact { :millilux_seconds } else { :lux_hours }
   outcome = judge(artworks, log.into_sensors(), options.max_age.seconds(), unit)
   Outcome { ..outcome, text: heading + outcome.text }
+}
+
+spec fn counted(artworks: [Artwork], as_of: Cutoff?) -> List<Artwork> {
+  when = as_of else return artworks
+  cutoff = instants.parse_date_or_timestamp(when, :end) else return artworks
+  artworks.map(artwork => artwork.as_of(cutoff))
 }
 
 // The outcome depends on nothing but these arguments, so the same readings give the same report.
