@@ -6,8 +6,22 @@
   been used so far, the user can end the count with `--as-of`, and the report then says so.
 - **What if a sensor reads more than an artwork's worst case?** The reading is charged in full.
   Missing time is still charged at the stated worst case, which is then probably too low, so the
-  report warns of it.
+  report warns of it. That can pass a piece: with a worst case of 10 lux, an hour at 500 and then
+  silence is charged 730 lux-hours for the day. The alternative is to charge missing time at the
+  brightest reading, or to refuse the worst case.
+- **May a worst case be 0?** It's accepted, which suits a piece in a closed drawer, but then a dead
+  sensor does cost nothing. The alternative is to refuse it.
 - **Which time zone is a display date in?** The spec names none, so a plain date is a day in UTC.
+  Far from Greenwich that leaves out real light, with no warning: a day in Los Angeles ends at 16:00,
+  so 50 lux from 10:00 to 20:00 is charged 300 lux-hours and not 500. Timestamps with a zone avoid
+  it. The alternative is an option that names the museum's zone, or to refuse plain dates.
+- **Are `Silk robe` and `Silk Robe` one piece?** They're two, each with its own budget, as are names
+  that differ in a straight or curly apostrophe, or a Latin or Cyrillic letter. Readings under such a
+  variant of a sensor's name go unused, with no warning if the right name has some too. The
+  alternative is to refuse names that are this close.
+- **Should a file with no last line ending be refused?** It is, since it may have been cut short in
+  the middle of a number. But some editors and spreadsheets write whole files that way, and their
+  users have to add the line ending. The alternative is an option that vouches for such files.
 
 ## Rules that must always hold
 1. Every second on display is charged exactly once, as measured or as missing.
@@ -19,6 +33,8 @@
 6. A piece is over budget exactly when its exact total is above its budget, even by one
    millilux-second, and rounding never makes a piece look safer than it is.
 7. Input that can't be understood stops the report. It's never skipped, or read as darkness.
+8. A piece has one budget, however many rows it has, and even if its name is typed in ways that differ
+   only invisibly.
 
 ## Other rules that a user would notice
 - Names of artworks and sensors have to match exactly, apart from spaces around them. Column names
@@ -33,7 +49,7 @@
 - A quoted cell may have several lines, unless it also has as many commas as a row does. That's what
   two stray quotes make of the rows between them, so the file is refused.
 - Extra zeros and exponents do no harm, so `1.5000`, `1.5e3` and `10:00:00.000Z`
-  are accepted. A leap second counts as the second after it.
+  are accepted. A leap second, at the end of June or December, counts as the second after it.
 - A reading from before a display holds into it, until its age limit.
 - Conflicts and readings above the worst case are only warned of if they bear on a display. Warnings
   don't change the exit code.

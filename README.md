@@ -31,10 +31,10 @@ It exits with 0 if every piece is within its budget, 1 if any is over, 2 for bad
 report couldn't be written. A piece that has used exactly its budget isn't over.
 
 ## The files
-They're CSV in UTF-8, with a header. Columns may come in any order, and others are ignored. Amounts
-have at most three decimal places. Timestamps have whole seconds and a zone, as in
-`2027-03-01T09:30:00Z` or `2027-03-01T09:30:00-05:00`. The last line needs a line ending, since a file
-that was cut short in the middle of `150` would otherwise read as 1 lux.
+They're CSV in UTF-8, with a header. Columns may come in any order, and others are ignored, though
+no two may have the same name. Amounts have at most three decimal places. Timestamps have whole
+seconds and a zone, as in `2027-03-01T09:30:00Z` or `2027-03-01T09:30:00-05:00`. The last line needs
+a line ending, since a file that was cut short in the middle of `150` would otherwise read as 1 lux.
 
 **Artworks** has the columns `artwork,sensor,from,to,budget_lux_hours,worst_case_lux`. `from` and
 `to` are timestamps or dates. A date is a whole day in UTC, and the `to` day is included. For a piece
@@ -52,7 +52,10 @@ sensor has different readings for the same second, the brightest is used.
   times and worst case. A piece is listed once, with the budget that all of its rows give.
 
 These proofs take rows and cells as Stet's CSV library defines them, and stop at the cell. What amount
-or time a cell stands for is only tested, and so is that a good file is accepted.
+or time a cell stands for is only tested, and so is that a good file is accepted. It's also only
+tested that a file is refused if it's cut off within a line, if stray quotes join its rows, or if two
+names differ only invisibly. A file that has lost whole lines from its end can't be told from a
+shorter one.
 
 **Proved, for all readings and displays:**
 - The totals are just what you'd get by looking at each second on display. It's charged at the
