@@ -1,14 +1,6 @@
 # Notes
 
 ## Open questions about the spec
-- **Is display time that hasn't happened yet "missing"?** The spec says that time after the last
-  reading is always charged, so it is, and the program never looks at the clock. To see what has
-  been used so far, the user can end the count with `--as-of`, and the report then says so.
-- **What if a sensor reads more than an artwork's worst case?** The reading is charged in full.
-  Missing time is still charged at the stated worst case, which is then probably too low, so the
-  report warns of it. That can pass a piece: with a worst case of 10 lux, an hour at 500 and then
-  silence is charged 730 lux-hours for the day. The alternative is to charge missing time at the
-  brightest reading, or to refuse the worst case.
 - **May a worst case be 0?** It's accepted, which suits a piece in a closed drawer, but then a dead
   sensor does cost nothing. The alternative is to refuse it.
 - **Which time zone is a display date in?** The spec names none, so a plain date is a day in UTC.
@@ -19,9 +11,6 @@
   that differ in a straight or curly apostrophe, or a Latin or Cyrillic letter. Readings under such a
   variant of a sensor's name go unused, with no warning if the right name has some too. The
   alternative is to refuse names that are this close.
-- **Should a file with no last line ending be refused?** It is, since it may have been cut short in
-  the middle of a number. But some editors and spreadsheets write whole files that way, and their
-  users have to add the line ending. The alternative is an option that vouches for such files.
 
 ## Rules that must always hold
 1. Every second on display is charged exactly once, as measured or as missing.
@@ -50,7 +39,12 @@
   two stray quotes make of the rows between them, so the file is refused.
 - Extra zeros and exponents do no harm, so `1.5000`, `1.5e3` and `10:00:00.000Z`
   are accepted. A leap second, at the end of June or December, counts as the second after it.
+- A file with no last line ending is refused, and no option vouches for it.
 - A reading from before a display holds into it, until its age limit.
+- Display time that's still to come is charged as missing, unless `--as-of` ends the count. The
+  program never looks at the clock.
+- A reading above the worst case is charged in full, with a warning. Missing time is still charged at
+  the stated worst case.
 - Conflicts and readings above the worst case are only warned of if they bear on a display. Warnings
   don't change the exit code.
 - Of equally bright readings above the worst case, a warning names the earliest in the first row of
