@@ -227,3 +227,39 @@ test "--as-of takes a date to its end, and refuses what isn't a time" with scena
       == refusal("--as-of: must be a date, or a time in whole seconds with a zone (see --help)")
   })
 }
+
+// Runs the command on art.csv and log.csv, which have these rows below their headers.
+fn run_rows(displays: [Str], readings: [Str], options: Str) -> CommandResult {
+  var artworks = "artwork,sensor,from,to,budget_lux_hours,worst_case_lux\n"
+  var log = "time,sensor,lux\n"
+  for row in displays { artworks.add("{row}\n") }
+  for row in readings { log.add("{row}\n") }
+  write_file("art.csv", artworks)
+  write_file("log.csv", log)
+  run_command("art.csv log.csv {options}")
+}
+
+test "an evening's light in Los Angeles counts toward that day" with scenarios {
+  robe = "Silk robe,east,2027-03-01,2027-03-01,400,50"
+  readings = [
+    "2027-02-28T12:00:00-08:00,east,0",
+    "2027-03-01T10:00:00-08:00,east,50",
+    "2027-03-01T20:00:00-08:00,east,0",
+  ]
+  with_example(() => {
+    expect run_rows([robe], readings, "--max-age 24h")
+      == refusal(`art.csv:2: from is "2027-03-01", but a date needs a time zone, so give --zone`)
+
+    outcome = run_rows([robe], readings, "--max-age 24h --zone America/Los_Angeles")
+    expect outcome.exit_code == 1
+    expect outcome.stdout == """
+      Light exposure in lux-hours
+
+      Artwork     Budget  Measured  Assumed  Remaining  Missing time  Status
+      Silk robe  400.000   500.000    0.000   -100.000          none  OVER
+
+      Over budget: 1 of 1
+
+      """
+  })
+}
