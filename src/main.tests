@@ -1,4 +1,6 @@
 // These tests run the real main on a simulated machine.
+import time
+import tzdata
 import server/scenarios { CommandResult, run_command, start_command, write_file }
 
 const example_artworks: [u8] = embed "../example/artworks.csv"
@@ -261,5 +263,48 @@ test "an evening's light in Los Angeles counts toward that day" with scenarios {
       Over budget: 1 of 1
 
       """
+  })
+}
+
+type Year = Int where 2012 <= it <= 2100
+type Days = Int where 0 <= it <= 2
+
+// The days are near the year's first or second change of the clocks, if the zone has any.
+test "a display in dates is charged for every second of those days at the museum, and no other" (
+  pick: u16,
+  year: Year,
+  is_second_change: Bool,
+  days_early: Days,
+  more_days: Days,
+) with scenarios {
+  zone_names = tzdata.names()
+  name = each("America/Havana", "Australia/Lord_Howe", zone_names[Int(pick) % zone_names.size])
+  museum = tzdata.load(name) else panic("it's in the database")
+  var change = time.Date { year, month: 1, day: 1 }.start_of_day()
+  for _ in 0..(if is_second_change { 2 } else { 1 }) {
+    change = museum.next_change(change) else change
+  }
+
+  first = museum.to_local(change - 24h * days_early).date
+  last = first.plus_days(more_days) else panic("it's long before 9999")
+
+  // Looks at the museum's calendar every quarter of an hour, which is as fine as these offsets get.
+  quarters = List
+    .filled_by(5 * 96, count => first.start_of_day() - 24h + 15m * count)
+    .filter(at => first <= museum.to_local(at).date <= last)
+  seconds = quarters.size * 900
+
+  // One millilux holds for just those days. It's all measured, with nothing missing, only if the
+  // display has just the same seconds.
+  (to, as_of) = each(("{last}", ""), ("2200-01-01", "--as-of {last}"))
+  with_example(() => {
+    outcome = run_rows(
+      ["Print,hall,{first},{to},0,1"],
+      ["{quarters[0]},hall,0.001"],
+      "--max-age {seconds}s --zone {name} --exact {as_of}",
+    )
+    row = outcome.stdout.lines().first_where(line => line.starts_with("Print")) else ""
+    expect row.words().list().join(" ")
+      == "Print 0 {seconds.with_commas()} 0 -{seconds.with_commas()} none OVER"
   })
 }

@@ -29,7 +29,15 @@ table Pace   | seconds: Int {
   four_hours | 14_400
 }
 
-// How a time is written. `date` is the same as `utc`, except at midnight where a date is allowed.
+// The museum's zone. None of these changes its clocks in the model's few days.
+table Place   | zone_name: Str        | offset_hours: Int {
+  greenwich   | "UTC"                 | 0
+  los_angeles | "America/Los_Angeles" | -8
+  shanghai    | "Asia/Shanghai"       | 8
+}
+
+// How a time is written. `date` is the same as `utc`, except at the museum's midnight where a date
+// is allowed.
 table Style | offset_minutes: Int | suffix: Str {
   utc       | 0                   | "Z"
   date      | 0                   | "Z"
@@ -58,6 +66,7 @@ data Stay {
 data AsOf { at: Tick, style: Style }
 
 data Museum {
+  place: Place?,
   pace: Pace,
   first_stay: Stay,
   more_stays: List<Stay>,
@@ -101,9 +110,11 @@ fn Museum.timestamp(self, tick: Int, style: Style) -> Text {
   "{date_text(local)}T{clock.join(":")}{style.suffix}"
 }
 
-// A date that ends something names the day before that midnight.
+// A date that ends something names the day before that midnight. A museum that gives no zone
+// has to write timestamps.
 fn Museum.boundary(self, tick: Int, style: Style, is_end: Bool) -> Text {
-  seconds = @seconds_at(tick)
+  place = @place else return @timestamp(tick, style)
+  seconds = @seconds_at(tick) + place.offset_hours * 3600
   if style != :date or seconds % 86_400 != 0 { return @timestamp(tick, style) }
   date_text(if is_end { seconds - 1 } else { seconds })
 }
@@ -138,6 +149,7 @@ fn Museum.readings_text(self, samples: [Sample]) -> Text {
 
 fn Museum.options(self) -> Text {
   var options = "--max-age {@max_age * @pace.seconds}s"
+  if @place is some(place) { options.add(" --zone {place.zone_name}") }
   if @as_of is some(end) {
     options.add(" --as-of {@boundary(end.at, end.style, is_end: true)}")
   }
