@@ -3,10 +3,6 @@
 ## Open questions about the spec
 - **May a worst case be 0?** It's accepted, which suits a piece in a closed drawer, but then a dead
   sensor does cost nothing. The alternative is to refuse it.
-- **Which time zone is a display date in?** The spec names none, so a plain date is a day in UTC.
-  Far from Greenwich that leaves out real light, with no warning: a day in Los Angeles ends at 16:00,
-  so 50 lux from 10:00 to 20:00 is charged 300 lux-hours and not 500. Timestamps with a zone avoid
-  it. The alternative is an option that names the museum's zone, or to refuse plain dates.
 - **Are `Silk robe` and `Silk Robe` one piece?** They're two, each with its own budget, as are names
   that differ in a straight or curly apostrophe, or a Latin or Cyrillic letter. Readings under such a
   variant of a sensor's name go unused, with no warning if the right name has some too. The
@@ -24,6 +20,8 @@
 7. Input that can't be understood stops the report. It's never skipped, or read as darkness.
 8. A piece has one budget, however many rows it has, and even if its name is typed in ways that differ
    only invisibly.
+9. A display that's given in dates is charged for every second of those days at the museum, and for
+   no other. The zone is never guessed, or taken from the machine.
 
 ## Other rules that a user would notice
 - Names of artworks and sensors have to match exactly, apart from spaces around them. Column names
@@ -39,6 +37,10 @@
   two stray quotes make of the rows between them, so the file is refused.
 - Extra zeros and exponents do no harm, so `1.5000`, `1.5e3` and `10:00:00.000Z`
   are accepted. A leap second, at the end of June or December, counts as the second after it.
+- A zone's name has to match in its case too. Old names such as `US/Eastern` work, and an unknown one
+  is refused even if no date needs it.
+- Where clocks went back across midnight, as in Newfoundland until 2010, the repeated time belongs to
+  the new day. A day that a zone left out has no seconds, so a display of just that day is refused.
 - A file with no last line ending is refused, and no option vouches for it.
 - A reading from before a display holds into it, until its age limit.
 - Display time that's still to come is charged as missing, unless `--as-of` ends the count. The

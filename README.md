@@ -6,7 +6,7 @@ and is charged at the artwork's worst-case brightness.
 
 Build it with `stet build`, which writes tmp/main, and try the example:
 
-    $ tmp/main example/artworks.csv example/readings.csv --max-age 2h
+    $ tmp/main example/artworks.csv example/readings.csv --max-age 2h --zone UTC
     Light exposure in lux-hours
 
     Artwork               Budget  Measured    Assumed  Remaining  Missing time  Status
@@ -24,11 +24,16 @@ Build it with `stet build`, which writes tmp/main, and try the example:
 | Option | Meaning |
 |-|-|
 | `--max-age TIME` | Required. How long a reading may hold, such as `90s`, `15m` or `2h`. |
+| `--zone NAME` | The museum's time zone, as the IANA database names it, such as `America/Los_Angeles` or `UTC`. Without it, a plain date in the artworks or in `--as-of` is refused. |
 | `--as-of WHEN` | Counts display time only up to a timestamp, or to the end of a date. Without it, the rest of a display that's still running is charged as missing. |
 | `--exact` | Prints whole millilux-seconds. Without it, exposure is rounded up and the remainder down, so a row may not add up in its last digit. |
 
 It exits with 0 if every piece is within its budget, 1 if any is over, 2 for bad input, and 3 if the
-report couldn't be written. A piece that has used exactly its budget isn't over.
+report couldn't be written. A piece that has used exactly its budget isn't over. Warnings give times
+in UTC.
+
+The zones' rules are built into the program. If a country changes its own, build it again with a Stet
+that has the new ones.
 
 ## The files
 They're CSV in UTF-8, with a header. Columns may come in any order, and others are ignored, though
@@ -37,9 +42,10 @@ seconds and a zone, as in `2027-03-01T09:30:00Z` or `2027-03-01T09:30:00-05:00`.
 a line ending, since a file that was cut short in the middle of `150` would otherwise read as 1 lux.
 
 **Artworks** has the columns `artwork,sensor,from,to,budget_lux_hours,worst_case_lux`. `from` and
-`to` are timestamps or dates. A date is a whole day in UTC, and the `to` day is included. For a piece
-that's shown several times or moved, add rows with the same name and budget, and times that don't
-overlap. They share the one budget.
+`to` are timestamps or dates. A date is a whole day in the zone that `--zone` names, from its first
+instant to the first of the next day, so it may have 23 or 25 hours. The `to` day is included. For a
+piece that's shown several times or moved, add rows with the same name and budget, and times that
+don't overlap. They share the one budget.
 
 **Readings** has the columns `time,sensor,lux`. Give as many files as you like, in any order. If a
 sensor has different readings for the same second, the brightest is used.

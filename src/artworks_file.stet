@@ -1,24 +1,26 @@
 // Reads the file of artworks, which has a row for each time that a piece is on display.
 part artworks_file_spec
 
+import zone { Zone }
 import ./budget { Artwork, Display }
 import ./names { Names }
 import ./sheet { Row, Sheet, rows_of }
 import ./units { Period }
 
-// Returns the artworks in the order that they're first named.
-pub fn parse(text: Str) -> List<Artwork> {
+// Returns the artworks in the order that they're first named. Without a zone, a date is refused.
+pub fn parse(text: Str, museum_zone: Zone?) -> List<Artwork> {
   // No row is skipped, and each piece has the budget that all of its rows give.
   claim if succeeds {
     every row in rows_of(text) {
-      any artwork in result { describes(row, artwork) }
+      any artwork in result { describes(row, artwork, museum_zone) }
     }
   }
 
   // A piece has a display for each of its rows, with that row's sensor, times and worst case.
   claim if succeeds {
     every artwork in result {
-      artwork.displays.size > 0 and artwork.displays == displays_in(rows_of(text), artwork.name)
+      artwork.displays.size > 0
+        and artwork.displays == displays_in(rows_of(text), artwork.name, museum_zone)
     }
   }
 
@@ -36,12 +38,13 @@ pub fn parse(text: Str) -> List<Artwork> {
   while rows.next() {
     invariant rows_of(text) == done + rows.rows_left()
     invariant every row in done {
-      artworks.get(row.text("artwork")) is some(piece) and describes(row, piece)
+      artworks.get(row.text("artwork")) is some(piece) and describes(row, piece, museum_zone)
     }
 
     invariant every key, piece in artworks { piece.name == key and piece.displays.size > 0 }
     invariant every key: Text {
-      displays_in(done, key) == if artworks.get(key) is some(piece) { piece.displays } else { [] }
+      displays_in(done, key, museum_zone)
+        == if artworks.get(key) is some(piece) { piece.displays } else { [] }
     }
 
     spec done = done + [rows.row()]
@@ -53,7 +56,7 @@ pub fn parse(text: Str) -> List<Artwork> {
       fail rows.invalid("\"{name}\" has another budget on an earlier line")
     }
 
-    artwork.add_display(parse_display(rows)) catch budget.AlreadyOnDisplay(_) {
+    artwork.add_display(parse_display(rows, museum_zone)) catch budget.AlreadyOnDisplay(_) {
       fail rows.invalid("\"{name}\" is already on display for some of this time")
     }
   }
@@ -63,11 +66,15 @@ pub fn parse(text: Str) -> List<Artwork> {
   artworks.values()
 }
 
-fn parse_display(row: Sheet) -> Display {
-  claim if succeeds { display_in(row.row()) == result } else { display_in(row.row()) is none }
+fn parse_display(row: Sheet, museum_zone: Zone?) -> Display {
+  claim if succeeds {
+    display_in(row.row(), museum_zone) == result
+  } else {
+    display_in(row.row(), museum_zone) is none
+  }
 
-  from = row.date_or_timestamp("from", :start)
-  until = row.date_or_timestamp("to", :end)
+  from = row.date_or_timestamp("from", :start, museum_zone)
+  until = row.date_or_timestamp("to", :end, museum_zone)
   if until <= from { fail row.invalid("the display has to end after it begins") }
   Display {
     sensor: row.name("sensor"),

@@ -1,7 +1,10 @@
 import ./sheet { InvalidInput }
 
 fn parse_rows(rows: [Str]) -> List<Artwork> {
-  parse("artwork,sensor,from,to,budget_lux_hours,worst_case_lux\n" + rows.join("\n") + "\n")
+  parse(
+    "artwork,sensor,from,to,budget_lux_hours,worst_case_lux\n" + rows.join("\n") + "\n",
+    Zone.new_utc(),
+  )
 }
 
 fn period_of(from: Str, to: Str) -> Period {
@@ -93,7 +96,7 @@ test "a row that makes no sense is refused" {
 }
 
 test "a file with no artworks is refused" {
-  expect parse("") fails InvalidInput { message: "there are no artworks", .. }
-  expect parse(" \n \n") fails InvalidInput { message: "there are no artworks", .. }
+  expect parse("", none) fails InvalidInput { message: "there are no artworks", .. }
+  expect parse(" \n \n", none) fails InvalidInput { message: "there are no artworks", .. }
   expect parse_rows([]) fails InvalidInput { message: "there are no artworks", .. }
 }

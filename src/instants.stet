@@ -1,5 +1,6 @@
 // Reads and writes times.
 import time
+import zone { Zone }
 import ./units { Instant, seconds_per_day }
 
 pub const timestamp_form = "a time in whole seconds with a zone, such as 2027-03-01T09:30:00Z"
@@ -18,12 +19,23 @@ fn has_fraction(timestamp: Str) -> Bool {
 
 pub type DayEdge = start | end
 
-// A date stands for that edge of its day in UTC.
-pub fn parse_date_or_timestamp(text: Str, edge: DayEdge) -> Instant? {
+pub fn is_date(text: Str) -> Bool { time.Date.parse(text) is not none }
+
+// A date stands for that edge of its day in the museum's zone, and for nothing if there's no zone.
+pub fn parse_date_or_timestamp(text: Str, edge: DayEdge, museum_zone: Zone?) -> Instant? {
   date = time.Date.parse(text) else return parse_timestamp(text)
+  day_edge(date, edge, try museum_zone)
+}
+
+fn day_edge(date: time.Date, edge: DayEdge, museum_zone: Zone) -> Instant {
   match edge {
-    :start => date.day_number() * seconds_per_day
-    :end => (date.day_number() + 1) * seconds_per_day
+    :start => museum_zone.start_of_day(date).seconds()
+    :end => if date.plus_days(1) is some(next) {
+      museum_zone.start_of_day(next).seconds()
+    } else {
+      // No Date follows the last day of 9999, on which no zone changes its clocks.
+      museum_zone.start_of_day(date).seconds() + seconds_per_day
+    }
   }
 }
 

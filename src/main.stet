@@ -4,6 +4,8 @@
 import cli
 import io
 import system
+import tzdata
+import zone { Zone }
 import ./artworks_file
 import ./budget { Artwork, Sensors }
 import ./instants
@@ -21,9 +23,12 @@ data Options {
   artworks: cli.File,
   readings: Files,
   max_age: WholeSeconds,  // how long a reading may hold, such as 90s, 15m or 2h
+  zone_name: ZoneName?,   // the museum's time zone, such as Europe/Paris, which plain dates need
   as_of: Cutoff?,         // count display time only up to this time, or to the end of this date
   exact: Bool,            // print millilux-seconds, with no rounding
 }
+  where zone_name is not none or not (as_of is some(when) and instants.is_date(when)),
+    "--as-of is a date, which needs a time zone, so give --zone"
 
 type Files = List<cli.File> where it.size > 0, "needs at least one file"
 
@@ -31,16 +36,24 @@ type WholeSeconds = Duration
   where it >= 1s and it.micros() % 1_000_000 == 0,
     "must be a whole number of seconds, and at least 1s"
 
+type ZoneName = Text
+  where tzdata.load(it) is not none,
+    "must be a name from the IANA time zone database, such as America/Los_Angeles or UTC"
+
 type Cutoff = Text
-  where instants.parse_date_or_timestamp(it, :end) is not none,
+  where instants.is_date(it) or instants.parse_timestamp(it) is not none,
     "must be a date, or a time in whole seconds with a zone"
 
 Options is cli.Cli {
   artworks as "ARTWORKS",
   readings as "READINGS",
   max_age as "--max-age TIME",
+  zone_name as "--zone NAME",
   as_of as "--as-of WHEN"
 }
+
+// This uses the database that's built in, since the machine's has names for its own zone too.
+fn Options.museum_zone(self) -> Zone? { tzdata.load(try @zone_name) }
 
 type BadFile { message: Text }
 
@@ -69,13 +82,18 @@ fn run(options: Options) -> Outcome {
   // Every piece in the file is judged, with the user's age limit, and cut off only by --as-of.
   claim before judge(judged, _, max_age, _) {
     max_age == options.max_age.seconds()
-      and any artworks_file.parse returned parsed { judged == counted(parsed, options.as_of) }
+      and any artworks_file.parse returned parsed { judged == counted(parsed, options) }
   }
 
-  var artworks = load(options.artworks, text => artworks_file.parse(text))
+  // Dates are read in the zone that the user named, and in no other.
+  claim before artworks_file.parse(_, used_zone) { identical(used_zone, options.museum_zone()) }
+
+  museum_zone = options.museum_zone()
+  var artworks = load(options.artworks, text => artworks_file.parse(text, museum_zone))
   var heading = ""
   if options.as_of is some(when) {
-    cutoff = instants.parse_date_or_timestamp(when, :end) else panic("a Cutoff can be parsed")
+    cutoff = instants.parse_date_or_timestamp(when, :end, museum_zone)
+      else panic("the options were checked")
     artworks = artworks.map(artwork => artwork.as_of(cutoff))
     heading = "As of {when}: later display time isn't counted.\n"
   }
@@ -88,9 +106,9 @@ fn run(options: Options) -> Outcome {
   Outcome { ..outcome, text: heading + outcome.text }
 }
 
-spec fn counted(artworks: [Artwork], as_of: Cutoff?) -> List<Artwork> {
-  when = as_of else return artworks
-  cutoff = instants.parse_date_or_timestamp(when, :end) else return artworks
+spec fn counted(artworks: [Artwork], options: Options) -> List<Artwork> {
+  when = options.as_of else return artworks
+  cutoff = instants.parse_date_or_timestamp(when, :end, options.museum_zone()) else return artworks
   artworks.map(artwork => artwork.as_of(cutoff))
 }
 

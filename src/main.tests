@@ -41,7 +41,7 @@ const example_report = """
 test "the example, with its readings given once or twice" with scenarios {
   readings = each("readings.csv", "readings.csv readings.csv")
   with_example(() => {
-    expect run_command("artworks.csv {readings} --max-age 2h")
+    expect run_command("artworks.csv {readings} --max-age 2h --zone UTC")
       == CommandResult { exit_code: 1, stdout: example_report }
   })
 }
@@ -49,7 +49,7 @@ test "the example, with its readings given once or twice" with scenarios {
 test "the exit code is 0 when every piece is within its budget" with scenarios {
   with_example(() => {
     write_file("more.csv", "time,sensor,lux\n2027-01-04T12:00:00Z,west,100\n")
-    expect run_command("artworks.csv readings.csv more.csv --max-age 2h").exit_code == 0
+    expect run_command("artworks.csv readings.csv more.csv --max-age 2h --zone UTC").exit_code == 0
   })
 }
 
@@ -65,7 +65,7 @@ test "the exit code is 1 however many pieces are over budget, and whichever they
 
   with_example(() => {
     write_file("three.csv", artworks)
-    outcome = run_command("three.csv readings.csv --max-age 2h")
+    outcome = run_command("three.csv readings.csv --max-age 2h --zone UTC")
     expect outcome.stdout.contains("\nOver budget: {over} of 3\n")
     expect outcome.exit_code == if over == 0 { 0 } else { 1 }
   })
@@ -79,13 +79,15 @@ test "a number that was cut short doesn't pass for a dim room" with scenarios {
   with_example(() => {
     write_file("art.csv", artworks)
     write_file("all.csv", readings)
-    expect run_command("art.csv all.csv --max-age 24h").exit_code == 1
-    expect run_command("art.csv readings.csv --max-age 24h").exit_code == 1
+    expect run_command("art.csv all.csv --max-age 24h --zone UTC").exit_code == 1
+    expect run_command("art.csv readings.csv --max-age 24h --zone UTC").exit_code == 1
 
     write_file("cut.csv", readings.trim_suffix("50\n"))
-    expect run_command("art.csv cut.csv --max-age 24h") == refusal("cut.csv:2: {problem}")
+    expect run_command("art.csv cut.csv --max-age 24h --zone UTC")
+      == refusal("cut.csv:2: {problem}")
     write_file("cut.csv", artworks.trim_suffix("00\n"))
-    expect run_command("cut.csv readings.csv --max-age 24h") == refusal("cut.csv:2: {problem}")
+    expect run_command("cut.csv readings.csv --max-age 24h --zone UTC")
+      == refusal("cut.csv:2: {problem}")
   })
 }
 
@@ -98,7 +100,7 @@ test "ditto marks in a column of notes don't hide a piece that's over budget" wi
   ]
   with_example(() => {
     write_file("ditto.csv", rows.join("\n") + "\n")
-    expect run_command("ditto.csv readings.csv --max-age 2h") == refusal(
+    expect run_command("ditto.csv readings.csv --max-age 2h --zone UTC") == refusal(
       "ditto.csv:3: a quoted cell runs on into what looks like another row, so check its quotes"
     )
   })
@@ -114,13 +116,13 @@ test "a name that only looks the same doesn't get a second budget, or lose a rea
   problem = "looks like an earlier one, but differs in its spaces, accents or invisible characters"
   with_example(() => {
     write_file("art.csv", rows.join("\n") + "\n")
-    expect run_command("art.csv readings.csv --max-age 24h")
+    expect run_command("art.csv readings.csv --max-age 24h --zone UTC")
       == refusal("art.csv:3: artwork \"Silk\u{a0}robe\" {problem}")
 
     write_file("art.csv", rows[..2].join("\n") + "\n")
     write_file("dark.csv", "time,sensor,lux\n2027-01-04T00:00:00Z,east hall,0\n")
     write_file("lit.csv", "time,sensor,lux\n2027-01-04T01:00:00Z,east\u{a0}hall,900\n")
-    expect run_command("art.csv dark.csv lit.csv --max-age 24h")
+    expect run_command("art.csv dark.csv lit.csv --max-age 24h --zone UTC")
       == refusal("lit.csv:2: sensor \"east\u{a0}hall\" {problem}")
   })
 }
@@ -128,15 +130,15 @@ test "a name that only looks the same doesn't get a second budget, or lose a rea
 test "a bad file is named, and there's no report" with scenarios {
   with_example(() => {
     write_file("bad.csv", "time,sensor,lux\n\n2027-01-04T12:00:00Z,west,ERR\n")
-    expect run_command("artworks.csv readings.csv bad.csv --max-age 2h") == refusal(
+    expect run_command("artworks.csv readings.csv bad.csv --max-age 2h --zone UTC") == refusal(
       `bad.csv:3: lux is "ERR", but must be a number from 0 to about 9e15, with at most 3 decimal places`
     )
     write_file("latin1.csv", concat(["time,sensor,lux\n2027-01-04T12:00:00Z,caf", [0xe9], ",1\n"]))
-    expect run_command("artworks.csv latin1.csv readings.csv --max-age 2h")
+    expect run_command("artworks.csv latin1.csv readings.csv --max-age 2h --zone UTC")
       == refusal("latin1.csv: it isn't UTF-8 text")
-    expect run_command("readings.csv artworks.csv --max-age 2h")
+    expect run_command("readings.csv artworks.csv --max-age 2h --zone UTC")
       == refusal("readings.csv:1: the header has no artwork column")
-    expect run_command("artworks.csv gone.csv --max-age 2h")
+    expect run_command("artworks.csv gone.csv --max-age 2h --zone UTC")
       == refusal("gone.csv: no such file or folder")
   })
 }
@@ -144,7 +146,7 @@ test "a bad file is named, and there's no report" with scenarios {
 test "only the first mistake is reported, and it can't control the terminal" with scenarios {
   with_example(() => {
     write_file("bad.csv", "time,sensor,lux\n2027-01-04T12:00:00Z,west,\u{1b}[2K\nnever,west,1\n")
-    expect run_command("artworks.csv bad.csv gone.csv --max-age 2h") == refusal(
+    expect run_command("artworks.csv bad.csv gone.csv --max-age 2h --zone UTC") == refusal(
       `bad.csv:2: lux is "\x1b[2K", but must be a number from 0 to about 9e15, with at most 3 decimal places`
     )
   })
@@ -160,7 +162,7 @@ test "the age limit has to be given once, in whole seconds" with scenarios {
     "--max-age 1m --max-age 2m",
   )
   with_example(() => {
-    outcome = run_command("artworks.csv readings.csv {option}")
+    outcome = run_command("artworks.csv readings.csv --zone UTC {option}")
     expect outcome.exit_code == 2 and outcome.stdout == "" and outcome.stderr.contains("--max-age")
   })
 }
@@ -168,20 +170,21 @@ test "the age limit has to be given once, in whole seconds" with scenarios {
 test "a long age limit is kept to the second" with scenarios {
   with_example(() => {
     write_file("old.csv", "time,sensor,lux\n2026-01-04T23:59:59Z,vault,0\n")
-    expect run_command("artworks.csv old.csv --max-age 8760h").stdout.contains(" 1s  ok\n")
+    expect run_command("artworks.csv old.csv --max-age 8760h --zone UTC").stdout
+      .contains(" 1s  ok\n")
   })
 }
 
 test "there's no report without a file of readings" with scenarios {
   with_example(() => {
-    outcome = run_command("artworks.csv --max-age 2h")
+    outcome = run_command("artworks.csv --max-age 2h --zone UTC")
     expect outcome.exit_code == 2 and outcome.stdout == "" and outcome.stderr.contains("READINGS")
   })
 }
 
 test "a report that can't be written ends with 3" with scenarios {
   with_example(() => {
-    process = start_command("artworks.csv readings.csv --max-age 2h")
+    process = start_command("artworks.csv readings.csv --max-age 2h --zone UTC")
     process.close_output()
     expect process.wait_for_exit(1m) == 3
   })
@@ -190,7 +193,8 @@ test "a report that can't be written ends with 3" with scenarios {
 test "--as-of leaves out later display time, and still charges what was missing before"
     with scenarios {
   with_example(() => {
-    outcome = run_command("artworks.csv readings.csv --max-age 2h --as-of 2027-01-04T10:00:00Z")
+    outcome =
+      run_command("artworks.csv readings.csv --max-age 2h --zone UTC --as-of 2027-01-04T10:00:00Z")
     expect outcome.exit_code == 0
     expect outcome.stdout == """
       As of 2027-01-04T10:00:00Z: later display time isn't counted.
@@ -214,7 +218,9 @@ test "a reading has to be valid even if no total needs it" with scenarios {
   row = each("2027-01-04T09:00:00Z,unused,-1", "2030-01-01T00:00:00Z,west,-1")
   with_example(() => {
     write_file("bad.csv", "time,sensor,lux\n{row}\n")
-    expect run_command("artworks.csv bad.csv readings.csv --max-age 2h --as-of 2027-01-04")
+    expect run_command(
+      "artworks.csv bad.csv readings.csv --max-age 2h --zone UTC --as-of 2027-01-04"
+    )
       == refusal(
         `bad.csv:2: lux is "-1", but must be a number from 0 to about 9e15, with at most 3 decimal places`
       )
@@ -223,7 +229,7 @@ test "a reading has to be valid even if no total needs it" with scenarios {
 
 test "--as-of takes a date to its end, and refuses what isn't a time" with scenarios {
   with_example(() => {
-    command = "artworks.csv readings.csv --max-age 2h --as-of"
+    command = "artworks.csv readings.csv --max-age 2h --zone UTC --as-of"
     expect run_command("{command} 2027-01-04").stdout.ends_with(example_report)
     expect run_command("{command} {each("yesterday", "2027-01-04T10:00:00.0000000001Z")}")
       == refusal("--as-of: must be a date, or a time in whole seconds with a zone (see --help)")
@@ -306,5 +312,80 @@ test "a display in dates is charged for every second of those days at the museum
     row = outcome.stdout.lines().first_where(line => line.starts_with("Print")) else ""
     expect row.words().list().join(" ")
       == "Print 0 {seconds.with_commas()} 0 -{seconds.with_commas()} none OVER"
+  })
+}
+
+test "a day has 23 or 25 hours when the clocks change, and timestamps mean what they did"
+    with scenarios {
+  displays = [
+    "Spring print,hall,2027-03-14,2027-03-14,240,10",
+    "Autumn print,hall,2027-11-07,2027-11-07,240,10",
+    "City map,hall,2027-03-14T00:00:00Z,2027-03-15T00:00:00Z,240,10",
+  ]
+  with_example(() => {
+    outcome = run_rows(displays, [], "--max-age 1h --zone America/New_York")
+    expect outcome.exit_code == 1
+    expect outcome.stdout == """
+      Light exposure in lux-hours
+
+      Artwork        Budget  Measured  Assumed  Remaining  Missing time  Status
+      Spring print  240.000     0.000  230.000     10.000           23h  ok
+      Autumn print  240.000     0.000  250.000    -10.000         1d 1h  OVER
+      City map      240.000     0.000  240.000      0.000            1d  ok
+
+      Over budget: 1 of 3
+
+      Warnings
+      - Spring print: sensor hall has no readings at all
+      - Autumn print: sensor hall has no readings at all
+      - City map: sensor hall has no readings at all
+
+      """
+  })
+}
+
+test "--as-of takes a date to its end at the museum" with scenarios {
+  displays = [
+    "Scroll,east,2027-05-01,2027-05-03,1360,60",
+    "Fan,east,2027-05-01T12:00:00Z,2027-05-02,1000,100",
+  ]
+  options = "--max-age 8h --zone Asia/Tokyo --as-of 2027-05-01"
+  with_example(() => {
+    outcome = run_rows(displays, ["2027-05-01T09:00:00+09:00,east,50"], options)
+    expect outcome.exit_code == 0
+    expect outcome.stdout == """
+      As of 2027-05-01: later display time isn't counted.
+      Light exposure in lux-hours
+
+      Artwork     Budget  Measured  Assumed  Remaining  Missing time  Status
+      Scroll   1,360.000   400.000  960.000      0.000           16h  ok
+      Fan      1,000.000     0.000  300.000    700.000            3h  ok
+
+      Over budget: 0 of 2
+
+      """
+  })
+}
+
+const robe_in_timestamps = "Silk robe,east,2027-03-01T00:00:00Z,2027-03-01T02:00:00Z,100,200"
+
+test "a date in `to` or --as-of needs --zone too" with scenarios {
+  with_example(() => {
+    expect run_rows(
+      [robe_in_timestamps, "Fan,east,2027-03-01T00:00:00Z,2027-03-01,1,1"],
+      [],
+      "--max-age 1h",
+    ) == refusal(`art.csv:3: to is "2027-03-01", but a date needs a time zone, so give --zone`)
+    expect run_rows([robe_in_timestamps], [], "--max-age 1h --as-of 2027-03-01")
+      == refusal("--as-of is a date, which needs a time zone, so give --zone (see --help)")
+  })
+}
+
+test "an unknown zone is refused, even if no date needs it" with scenarios {
+  name = each("America/Los_Angles", "America", "utc", "localtime", "PST", "JST-9", "+01:00", "")
+  with_example(() => {
+    expect run_rows([robe_in_timestamps], [], "--max-age 1h --zone={name}") == refusal(
+      "--zone: must be a name from the IANA time zone database, such as America/Los_Angeles or UTC (see --help)"
+    )
   })
 }

@@ -3,6 +3,8 @@
 // collide and straddle a display.
 import random
 import tasks
+import tzdata
+import zone { Zone }
 import server/scenarios { CommandResult, run_command, write_file }
 import ./artworks_file
 import ./budget { Artwork, Sensors }
@@ -336,6 +338,8 @@ test "the report matches the model, however the readings are shuffled, repeated 
   })
 }
 
+fn zone_of(place: Place?) -> Zone? { tzdata.load((try place).zone_name) }
+
 // Changes one byte of a text, or cuts it off there.
 fn damage(text: Str, position: u16, new_byte: u8?) -> Text {
   var bytes = copy text.bytes
@@ -351,11 +355,12 @@ test "a damaged file is read or refused, with no panic or hang" (
 ) {
   readings = damage(museum.readings_text(museum.samples), position, new_byte)
   rows = damage(museum.artworks_text(), position, new_byte)
+  museum_zone = zone_of(museum.place)
   tasks.isolated(limits: tasks.Limits { cpu: :total(1s), memory: 1 << 28 }, () => {
     var log = ReadingLog.new()
     log.add_file(readings) catch _ {}
     sensors = log.into_sensors()
-    artworks = artworks_file.parse(rows) catch _ { [] }
+    artworks = artworks_file.parse(rows, museum_zone) catch _ { [] }
     for artwork in artworks { _ = artwork.assess(sensors, 10) }
   })
 }
@@ -368,8 +373,8 @@ fn sensors_in(text: Str) -> Sensors? {
   log.into_sensors()
 }
 
-fn artworks_in(text: Str) -> List<Artwork>? {
-  some(artworks_file.parse(text)) catch _ { none }
+fn artworks_in(text: Str, place: Place?) -> List<Artwork>? {
+  some(artworks_file.parse(text, zone_of(place))) catch _ { none }
 }
 
 // Moves each line's first `count` cells to its end.
@@ -408,7 +413,7 @@ test "a file of artworks that's cut short says nothing that the whole file didn'
   museum: Museum,
 ) {
   text = rotate_columns(museum.artworks_text(), each(0..6))
-  check_cuts(text, artworks_in)
+  check_cuts(text, cut => artworks_in(cut, museum.place))
 }
 
 // What someone might put in a column of their own.
@@ -441,7 +446,7 @@ test "a column of notes can't hide a reading" (museum: Museum, notes: [Note; 4])
 }
 
 test "a column of notes can't hide a display" (museum: Museum, notes: [Note; 4]) {
-  check_notes(museum.artworks_text(), notes, artworks_in)
+  check_notes(museum.artworks_text(), notes, text => artworks_in(text, museum.place))
 }
 
 // Parts of a name, each with another way to write it that a reader can't tell apart.
@@ -482,7 +487,7 @@ test "pieces are told apart only by what a reader can see" (spelling: Spelling) 
     spelling,
     (first, second) => "artwork,sensor,from,to,budget_lux_hours,worst_case_lux\n"
       + "{first},hall,2027-03-01,2027-03-01,1,1\n{second},hall,2027-03-02,2027-03-02,1,1\n",
-    text => artworks_in(text)?.size,
+    text => artworks_in(text, Place.greenwich)?.size,
   )
 }
 

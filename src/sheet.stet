@@ -4,6 +4,7 @@ part sheet_spec
 
 import csv
 import unicode
+import zone { Zone }
 import ./instants
 import ./units { Instant, Millilux, MilliluxSeconds, Thousandths, seconds_per_hour }
 
@@ -91,15 +92,25 @@ pub fn Sheet.timestamp(self, column: Str) -> Instant {
   instants.parse_timestamp(@cell(column)) else fail @expected(column, instants.timestamp_form)
 }
 
-pub fn Sheet.date_or_timestamp(self, column: Str, edge: instants.DayEdge) -> Instant {
+pub fn Sheet.date_or_timestamp(
+  self,
+  column: Str,
+  edge: instants.DayEdge,
+  museum_zone: Zone?,
+) -> Instant {
   claim if succeeds {
-    @row().date_or_timestamp(column, edge) == result
+    @row().date_or_timestamp(column, edge, museum_zone) == result
   } else {
-    @row().date_or_timestamp(column, edge) is none
+    @row().date_or_timestamp(column, edge, museum_zone) is none
   }
 
-  instants.parse_date_or_timestamp(@cell(column), edge)
-    else fail @expected(column, "a date, or {instants.timestamp_form}")
+  cell = @cell(column)
+  if instants.parse_date_or_timestamp(cell, edge, museum_zone) is some(at) { return at }
+  if instants.is_date(cell) {
+    fail @invalid("{column} is \"{cell}\", but a date needs a time zone, so give --zone")
+  }
+
+  fail @expected(column, "a date, or {instants.timestamp_form}")
 }
 
 fn Sheet.thousandths(self, column: Str) -> Int {

@@ -33,8 +33,13 @@ pub spec fn Row.thousandths(self, column: Str) -> Int? {
 
 pub spec fn Row.timestamp(self, column: Str) -> Instant? { instants.parse_timestamp(@text(column)) }
 
-pub spec fn Row.date_or_timestamp(self, column: Str, edge: instants.DayEdge) -> Instant? {
-  instants.parse_date_or_timestamp(@text(column), edge)
+pub spec fn Row.date_or_timestamp(
+  self,
+  column: Str,
+  edge: instants.DayEdge,
+  museum_zone: Zone?,
+) -> Instant? {
+  instants.parse_date_or_timestamp(@text(column), edge, museum_zone)
 }
 
 // The row that a sheet is at, and those that it hasn't reached.

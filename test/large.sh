@@ -19,7 +19,7 @@ awk 'BEGIN {
 }' > artworks.csv
 
 # 365 days of 23 hours at 50 lux and one at 200 use up the budget exactly.
-"$PROGRAM" artworks.csv readings.csv --max-age 1m > out
+"$PROGRAM" artworks.csv readings.csv --max-age 1m --zone UTC > out
 rows=$(grep -c '492,750.000  419,750.000  73,000.000      0.000        15d 5h  ok$' out)
 [ "$rows" = 1000 ] || { echo "only $rows rows are right:"; head out; exit 1; }
 
@@ -29,6 +29,6 @@ artwork,sensor,from,to,budget_lux_hours,worst_case_lux
 Sun,none,0000-01-01,9999-12-31,9223372036854775.807,9223372036854775.807
 END
 code=0
-"$PROGRAM" artworks.csv /dev/null --max-age 1s --exact > out || code=$?
+"$PROGRAM" artworks.csv /dev/null --max-age 1s --zone UTC --exact > out || code=$?
 [ "$code" = 1 ] || { echo "expected exit code 1, but got $code"; exit 1; }
 grep -qF ' 2,910,615,086,451,683,911,122,602,640,000 ' out || { cat out; exit 1; }

@@ -25,15 +25,19 @@ END
 
 # A silent sensor costs 24 hours at 50 lux, which is exactly the budget.
 : > readings.csv
-expect_exit 0 "$PROGRAM" artworks.csv readings.csv --max-age 1s
+expect_exit 0 "$PROGRAM" artworks.csv readings.csv --max-age 1s --zone UTC
 expect_text out 'Print    1,200.000     0.000  1,200.000      0.000            1d  ok'
 
 # One more millilux for one second is too much. This reading comes through a pipe.
 printf 'time,sensor,lux\n2027-03-01T12:00:00Z,hall,50.001\n' |
-  expect_exit 1 "$PROGRAM" artworks.csv /dev/stdin --max-age 1s --exact
+  expect_exit 1 "$PROGRAM" artworks.csv /dev/stdin --max-age 1s --zone UTC --exact
 expect_text out 'Print    4,320,000,000    50,001  4,319,950,000         -1   23h 59m 59s  OVER'
 
-expect_exit 2 "$PROGRAM" artworks.csv missing --max-age 1s
+# The machine's own zone never stands in for the museum's.
+expect_exit 2 env TZ=America/Los_Angeles "$PROGRAM" artworks.csv readings.csv --max-age 1s
+expect_text err 'give --zone'
+
+expect_exit 2 "$PROGRAM" artworks.csv missing --max-age 1s --zone UTC
 expect_text err 'no such file or folder'
 
 expect_exit 0 "$PROGRAM" --help
