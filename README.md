@@ -56,9 +56,12 @@ sensor has different readings for the same second, the brightest is used.
   gets no others.
 - Each row of artworks becomes one display of the piece that it names, with that row's own sensor,
   times and worst case. A piece is listed once, with the budget that all of its rows give.
+- A date in the years 1 to 9997 begins when the calendar in the `--zone` first reaches it, and ends
+  when that first passes it. With no `--zone`, no date is accepted.
 
-These proofs take rows and cells as Stet's CSV library defines them, and stop at the cell. What amount
-or time a cell stands for is only tested, and so is that a good file is accepted. It's also only
+These proofs take rows and cells as Stet's CSV library defines them, and dates and zones as its time
+libraries do. What amount or timestamp a cell stands for is only tested, and so are dates in other
+years, that `from` takes a day's start and `to` its end, and that a good file is accepted. It's also only
 tested that a file is refused if it's cut off within a line, if stray quotes join its rows, or if two
 names differ only invisibly. A file that has lost whole lines from its end can't be told from a
 shorter one.

@@ -1,7 +1,7 @@
 // Reads and writes times.
 import time
 import zone { Zone }
-import ./units { Instant, seconds_per_day }
+import ./units { Instant }
 
 pub const timestamp_form = "a time in whole seconds with a zone, such as 2027-03-01T09:30:00Z"
 
@@ -23,19 +23,41 @@ pub fn is_date(text: Str) -> Bool { time.Date.parse(text) is not none }
 
 // A date stands for that edge of its day in the museum's zone, and for nothing if there's no zone.
 pub fn parse_date_or_timestamp(text: Str, edge: DayEdge, museum_zone: Zone?) -> Instant? {
+  claim if time.Date.parse(text) is some(date) {
+    if museum_zone is some(museum) {
+      result == day_edge(date, edge, museum).seconds()
+    } else {
+      result is none
+    }
+  } else {
+    result == parse_timestamp(text)
+  }
+
   date = time.Date.parse(text) else return parse_timestamp(text)
-  day_edge(date, edge, try museum_zone)
+  day_edge(date, edge, try museum_zone).seconds()
 }
 
-fn day_edge(date: time.Date, edge: DayEdge, museum_zone: Zone) -> Instant {
-  match edge {
-    :start => museum_zone.start_of_day(date).seconds()
-    :end => if date.plus_days(1) is some(next) {
-      museum_zone.start_of_day(next).seconds()
-    } else {
-      // No Date follows the last day of 9999, on which no zone changes its clocks.
-      museum_zone.start_of_day(date).seconds() + seconds_per_day
+fn day_edge(date: time.Date, edge: DayEdge, museum: Zone) -> Moment {
+  // It's the first moment at which the museum's calendar has reached that edge. The zone library
+  // makes no claims about the years 0 and 9999.
+  claim if 0 < date.year < 9998 {
+    has_reached(museum, result, date, edge) and every earlier: Moment {
+      if earlier < result { not has_reached(museum, earlier, date, edge) }
     }
+  }
+
+  if edge is :start { return museum.start_of_day(date) }
+
+  // No Date follows the last day of 9999, on which no zone changes its clocks.
+  next = date.plus_days(1) else return museum.start_of_day(date) + 24h
+  museum.start_of_day(next)
+}
+
+spec fn has_reached(museum: Zone, at: Moment, date: time.Date, edge: DayEdge) -> Bool {
+  today = museum.to_local(at).date
+  match edge {
+    :start => not today.is_before(date)
+    :end => date.is_before(today)
   }
 }
 

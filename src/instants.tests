@@ -1,4 +1,5 @@
 import tzdata
+import ./units { seconds_per_day }
 
 test "a fraction of a second is refused, however many zeros come first" {
   zeros = "0".repeat(each(0..20))
