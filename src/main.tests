@@ -389,3 +389,25 @@ test "an unknown zone is refused, even if no date needs it" with scenarios {
     )
   })
 }
+
+test "a retyped name doesn't get a second budget" with scenarios {
+  (first, second) = each(("Silk robe", "Silk Robe"), ("Artist's proof", "Artist’s proof"))
+  displays = [
+    "{first},east,2027-03-01T00:00:00Z,2027-03-01T06:00:00Z,400,50",
+    "{second},east,2027-03-02T00:00:00Z,2027-03-02T06:00:00Z,400,50",
+  ]
+  with_example(() => {
+    expect run_rows(displays, [], "--max-age 1h")
+      == refusal("art.csv:3: artwork \"{second}\" {too_close}")
+  })
+}
+
+test "a retyped sensor doesn't lose its reading" with scenarios {
+  with_example(() => {
+    write_file("b.csv", "time,sensor,lux\n2027-03-01T00:10:00Z,East,150\n")
+    expect run_rows([robe_in_timestamps], ["2027-03-01T00:00:00Z,east,0"], "b.csv --max-age 2h")
+      == refusal("b.csv:2: sensor \"East\" {too_close}")
+  })
+}
+
+const too_close = "looks like an earlier one, but differs in its spaces, accents or invisible characters, or in its case or quotes"
