@@ -4,6 +4,7 @@
 import random
 import tasks
 import tzdata
+import unicode
 import zone { Zone }
 import server/scenarios { CommandResult, run_command, write_file }
 import ./artworks_file
@@ -449,17 +450,30 @@ test "a column of notes can't hide a display" (museum: Museum, notes: [Note; 4])
   check_notes(museum.artworks_text(), notes, text => artworks_in(text, museum.place))
 }
 
-// Parts of a name, each with another way to write it that a reader can't tell apart.
-table Fragment | usual: Str | other: Str {
-  accent       | "\u{e9}"   | "e\u{301}"
-  hangul       | "\u{d55c}" | "\u{1112}\u{1161}\u{11ab}"
-  no_break     | "a b"      | "a\u{a0}b"
-  two_spaces   | "a b"      | "a  b"
-  soft_hyphen  | "ab"       | "a\u{ad}b"
-  zero_width   | "a"        | "\u{200b}a"
-  direction    | "a"        | "a\u{200e}"
-  hidden_space | "a b"      | "a \u{2060} b"
-  split_accent | "\u{e9}"   | "e\u{200d}\u{301}"
+// Parts of a name, each with another way that someone might type it.
+table Fragment      | usual: Str       | other: Str {
+  accent            | "\u{e9}"         | "e\u{301}"
+  hangul            | "\u{d55c}"       | "\u{1112}\u{1161}\u{11ab}"
+  no_break          | "a b"            | "a\u{a0}b"
+  two_spaces        | "a b"            | "a  b"
+  soft_hyphen       | "ab"             | "a\u{ad}b"
+  zero_width        | "a"              | "\u{200b}a"
+  direction         | "a"              | "a\u{200e}"
+  hidden_space      | "a b"            | "a \u{2060} b"
+  split_accent      | "\u{e9}"         | "e\u{200d}\u{301}"
+  latin             | "Iris"           | "iRIS"
+  capital_accent    | "\u{e9}"         | "E\u{301}"
+  cyrillic          | "Икона"          | "иКОНА"
+  final_sigma       | "Οδός"           | "ΟΔΌΣ"
+  iota_below        | "\u{1fb4}"       | "\u{391}\u{345}\u{301}"
+  sharp_s           | "Straße"         | "STRASSE"
+  dotless_i         | "Işık"           | "ıŞIK"
+  dotted_i          | "İpek"           | "ipek"
+  apostrophe        | "t's"            | "t’s"
+  letter_apostrophe | "м'я"            | "м\u{2bc}я"
+  single_quotes     | "'a'"            | "‘a’"
+  double_quotes     | `"a"`            | "“a”"
+  low_quotes        | "„a\u{201f} ‚b‛" | `“a" 'b’`
 }
 
 data Spelling { fragments: [(Fragment, Bool); 3] }
@@ -472,30 +486,76 @@ fn Spelling.typed(self) -> Text {
     .join("")
 }
 
-// `file` makes a file of two rows from their names. Names that look the same never stand for two
-// things, though they may be refused, and names that look different always do.
-fn check_names(spelling: Spelling, file: fn(Str, Str) -> Text, count: fn(Str) -> Int?) {
+fn quoted(name: Str) -> Text { "\"{name.replace("\"", "\"\"")}\"" }
+
+// These count what a file with a row for each name has, or return none if it's refused.
+
+fn count_pieces(names: [Str]) -> Int? {
+  var text = "artwork,sensor,from,to,budget_lux_hours,worst_case_lux\n"
+  for index, name in names {
+    text.add(
+      "{quoted(name)},hall,2027-03-0{index + 1}T00:00:00Z,2027-03-0{index + 2}T00:00:00Z,1,1\n"
+    )
+  }
+
+  artworks_in(text, none)?.size
+}
+
+fn count_sensors(names: [Str]) -> Int? {
+  var text = "time,sensor,lux\n"
+  for name in names { text.add("2027-03-01T00:00:00Z,{quoted(name)},1\n") }
+  sensors_in(text)?.size
+}
+
+// Two spellings of a name are refused in either order, even with another name between them.
+fn check_same(a: Str, b: Str, count: fn([Str]) -> Int?) {
+  expected: Int? = if a == b { 2 } else { none }
+  expect count([a, "other", b]) == expected and count([b, "other", a]) == expected
+}
+
+// Each spelling works by itself, and stays apart from a name that really differs.
+fn check_names(spelling: Spelling, count: fn([Str]) -> Int?) {
   (usual, typed) = (spelling.usual(), spelling.typed())
-  expect (count(file(usual, typed)) else 1) == 1
-  expect (count(file(typed, usual)) else 1) == 1
-  expect count(file(typed, typed)) == 1
-  for other in ["{usual}s", "{usual} s", "{usual}\u{300}"] { expect count(file(typed, other)) == 2 }
+  check_same(usual, typed, count)
+  expect count([typed, typed]) == 1
+  for other in ["{usual}s", "{usual} s", "{usual}\u{300}"] { expect count([typed, other]) == 2 }
 }
 
-test "pieces are told apart only by what a reader can see" (spelling: Spelling) {
-  check_names(
-    spelling,
-    (first, second) => "artwork,sensor,from,to,budget_lux_hours,worst_case_lux\n"
-      + "{first},hall,2027-03-01,2027-03-01,1,1\n{second},hall,2027-03-02,2027-03-02,1,1\n",
-    text => artworks_in(text, Place.greenwich)?.size,
-  )
+test "a piece has one budget, however its name is retyped" (spelling: Spelling) {
+  check_names(spelling, count_pieces)
 }
 
-test "sensors are told apart only by what a reader can see" (spelling: Spelling) {
-  check_names(
-    spelling,
-    (first, second) => "time,sensor,lux\n"
-      + "2027-03-01T00:00:00Z,{first},1\n2027-03-02T00:00:00Z,{second},1\n",
-    text => sensors_in(text)?.size,
+test "a sensor keeps all its readings, however its name is retyped" (spelling: Spelling) {
+  check_names(spelling, count_sensors)
+}
+
+test "a letter's case never makes another name, in any alphabet" {
+  cased = unicode.property_ranges("Cased") else panic("it's a property")
+  for range in cased.chunks(2) {
+    for code in range[0]..=range[1] {
+      name = "a{Char.of(u32(code)) else panic("it's a letter")}"
+      for other in [unicode.upper(name), unicode.lower(name)] {
+        check_same(name, other, count_sensors)
+      }
+    }
+  }
+}
+
+test "names that differ in any other way stay apart" {
+  (a, b) = each(
+    ("Rose", "Rosé"),
+    ("ROSE", "Rosé"),
+    ("Rose", "R\u{43e}se"),
+    ("kır", "kir"),
+    ("KIR", "KİR"),
+    ("kır", "KİR"),
+    ("Study 2", "Study ²"),
+    ("12' panel", `12" panel`),
+    ("Artists proof", "Artist’s proof"),
   )
+  expect count_pieces([a, b, a, b]) == 2 and count_sensors([b, a, b, a]) == 2
+}
+
+test "a name is refused if it's too close to any earlier one" {
+  expect count_pieces(["kır", "kir", each("Kır", "Kir", "KIR", "KİR")]) is none
 }
