@@ -3,10 +3,6 @@
 ## Open questions about the spec
 - **May a worst case be 0?** It's accepted, which suits a piece in a closed drawer, but then a dead
   sensor does cost nothing. The alternative is to refuse it.
-- **Are `Silk robe` and `Silk Robe` one piece?** They're two, each with its own budget, as are names
-  that differ in a straight or curly apostrophe, or a Latin or Cyrillic letter. Readings under such a
-  variant of a sensor's name go unused, with no warning if the right name has some too. The
-  alternative is to refuse names that are this close.
 
 ## Rules that must always hold
 1. Every second on display is charged exactly once, as measured or as missing.
@@ -18,16 +14,21 @@
 6. A piece is over budget exactly when its exact total is above its budget, even by one
    millilux-second, and rounding never makes a piece look safer than it is.
 7. Input that can't be understood stops the report. It's never skipped, or read as darkness.
-8. A piece has one budget, however many rows it has, and even if its name is typed in ways that differ
-   only invisibly.
+8. A piece has one budget, however many rows it has, and a sensor keeps all its readings, even if a
+   name is retyped in another case, with other apostrophes or quotation marks, or with differences
+   that can't be seen.
 9. A display that's given in dates is charged for every second of those days at the museum, and for
    no other. The zone is never guessed, or taken from the machine.
 
 ## Other rules that a user would notice
 - Names of artworks and sensors have to match exactly, apart from spaces around them. Column names
   may be in either case.
-- Two artworks, or two sensors in the readings, are refused if their names differ only in invisible
-  characters, in the kind or number of spaces between words, or in how an accent is encoded.
+- Names that are too close are refused at the first row with the second spelling. The sensors in the
+  file of artworks aren't compared, with each other or with those in the readings.
+- Case is Unicode's full folding, so `ß` matches `ss` and `SS`, and `ﬁ` matches `fi`. Turkish pairs
+  count too: `I` matches `i` or `ı`, and `İ` matches `i`. But `i` and `ı` stay apart, as do `I` and `İ`.
+- `'` matches `‘ ’ ‚ ‛ ʼ`, and `"` matches `“ ” „ ‟`. Single and double marks stay apart, and so do
+  guillemets, primes and backticks.
 - Artworks are reported in the order that they're first named. A file with none is refused.
 - A readings file may be empty, or hold nothing but spaces. Readings from a sensor that no artwork
   uses still have to be valid.

@@ -50,6 +50,14 @@ don't overlap. They share the one budget.
 **Readings** has the columns `time,sensor,lux`. Give as many files as you like, in any order. If a
 sensor has different readings for the same second, the brightest is used.
 
+**Names** have to be spelled the same way each time. Two artworks, or two sensors in any of the
+readings, are refused if their names differ only in any mix of letter case, straight or curly
+apostrophes and quotation marks, invisible characters, the kind or number of spaces between words, and
+how an accent is encoded. **No other slip is caught:** `Rose` and `Rosé` are two pieces with two
+budgets, and so are names with a Latin letter and its Cyrillic twin, or in capitals that drop an
+accent. Readings under such a name for a sensor go unused. A display whose sensor is spelled otherwise
+in all the readings is charged at the worst case, with a warning.
+
 ## How sure it is
 **Proved, for every file that's accepted:**
 - No row is skipped. Each reading reaches the sensor with exactly the name in its row, and a sensor
@@ -63,7 +71,7 @@ These proofs take rows and cells as Stet's CSV library defines them, and dates a
 libraries do. What amount or timestamp a cell stands for is only tested, and so are dates in other
 years, that `from` takes a day's start and `to` its end, and that a good file is accepted. It's also only
 tested that a file is refused if it's cut off within a line, if stray quotes join its rows, or if two
-names differ only invisibly. A file that has lost whole lines from its end can't be told from a
+names are too close. A file that has lost whole lines from its end can't be told from a
 shorter one.
 
 **Proved, for all readings and displays:**

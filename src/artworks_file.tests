@@ -53,12 +53,12 @@ test "a piece that moves takes its sensor and worst case from each row" {
 test "names are kept as written, apart from spaces around them" {
   artworks = parse_rows([
     "Print,Hall,2027-03-01,2027-03-31,100,50",
-    "print,hall,2027-03-01,2027-03-31,100,50",
+    "Prints,hall,2027-03-01,2027-03-31,100,50",
     " Print\u{a0},\tEast  Hall ,2027-04-01,2027-04-30,100,50",
   ])
   expect artworks.flat_map(
     artwork => artwork.displays.map(shown => "{artwork.name}/{shown.sensor}")
-  ) == ["Print/Hall", "Print/East  Hall", "print/hall"]
+  ) == ["Print/Hall", "Print/East  Hall", "Prints/hall"]
 }
 
 test "an artwork can't have two budgets, or be in two places at once" {

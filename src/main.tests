@@ -113,17 +113,16 @@ test "a name that only looks the same doesn't get a second budget, or lose a rea
     "Silk robe,east hall,2027-01-04,2027-01-04,3000,100",
     "Silk\u{a0}robe,east hall,2027-01-05,2027-01-05,3000,100",
   ]
-  problem = "looks like an earlier one, but differs in its spaces, accents or invisible characters"
   with_example(() => {
     write_file("art.csv", rows.join("\n") + "\n")
     expect run_command("art.csv readings.csv --max-age 24h --zone UTC")
-      == refusal("art.csv:3: artwork \"Silk\u{a0}robe\" {problem}")
+      == refusal("art.csv:3: artwork \"Silk\u{a0}robe\" {too_close}")
 
     write_file("art.csv", rows[..2].join("\n") + "\n")
     write_file("dark.csv", "time,sensor,lux\n2027-01-04T00:00:00Z,east hall,0\n")
     write_file("lit.csv", "time,sensor,lux\n2027-01-04T01:00:00Z,east\u{a0}hall,900\n")
     expect run_command("art.csv dark.csv lit.csv --max-age 24h --zone UTC")
-      == refusal("lit.csv:2: sensor \"east\u{a0}hall\" {problem}")
+      == refusal("lit.csv:2: sensor \"east\u{a0}hall\" {too_close}")
   })
 }
 

@@ -12,16 +12,20 @@ import ./budget { Artwork, Sensors }
 import ./main
 import ./readings_file { ReadingLog }
 
-// Names that differ only in their case are different names.
-table Room   | label: Str {
-  east       | "east"
-  other_east | "East"
-  west       | "west"
+// Names that differ by an accent are different names. A display may also have a retyped sensor,
+// which gets none of the readings.
+table Room     | label: Str {
+  east         | "east"
+  other_east   | "éast"
+  retyped_east | "East"
+  west         | "west"
 }
+
+type ReadRoom = Room where it != :retyped_east
 
 table Piece   | label: Str {
   print       | "Print"
-  other_print | "print"
+  other_print | "Prínt"
   robe        | "Silk robe"
 }
 
@@ -55,7 +59,7 @@ type Brightness = Int where 0 <= it <= 2500  // in millilux
 // How far a budget is above what its piece uses, in thousandths of a lux-hour.
 type Margin = Int where -2 <= it <= 2
 
-data Sample { room: Room, at: Tick, brightness: Brightness, style: Style }
+data Sample { room: ReadRoom, at: Tick, brightness: Brightness, style: Style }
 
 data Stay {
   piece: Piece,
@@ -245,7 +249,7 @@ fn Museum.row(self, piece: Piece) -> List<Text> {
 }
 
 fn line_up(rows: [List<Text>]) -> Text {
-  widths = List.filled_by(6, column => rows.map(row => row[column].size).max() else 0)
+  widths = List.filled_by(6, column => rows.map(row => row[column].char_count()).max() else 0)
   var text = ""
   for row in rows {
     text.add(row[0].pad_end(widths[0]))
@@ -397,7 +401,8 @@ fn check_cuts<T: Equal + Owned>(text: Str, meaning: fn(Str) -> T?) {
   without_row = meaning(text[..start])
   expect whole is not none
   for end in start..text.size {
-    left = meaning(text[..end])
+    // A cut inside a character isn't UTF-8, so it's refused before it's parsed.
+    left = meaning(text.bytes[..end].utf8() else continue)
     expect left is none or left == whole or left == without_row
   }
 }

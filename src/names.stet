@@ -1,28 +1,71 @@
-// Keeps one piece or sensor from being taken for two, because its name was typed in two ways that a
-// reader can't tell apart.
+// Keeps one piece or sensor from being taken for two, because its name was typed in two ways.
 import unicode
 import ./sheet { Sheet }
 
-// The names so far, by how they look.
-pub type Names { by_look: Map<Text, Text> = Map() }
+// The names so far, by their looks with every kind of i made the same.
+pub type Names { by_key: Map<Text, List<Spelling>> = Map() }
+
+data Spelling { name: Text, look: Text }
 
 pub fn Names.new() -> Names { Names {} }
 
-// Adds the name in a row's column, and fails if it only looks like an earlier one.
+// Adds the name in a row's column, and fails if it's an earlier one, retyped.
 pub fn Names.add(edit self, row: Sheet, column: Str) {
   name = row.name(column)
-  if @by_look.get_or_insert(look(name), name) != name {
+  look = look_of(name)
+  edit alike = @by_key.get_or_insert(look.replace("I", "i").replace("İ", "i").replace("ı", "i"), [])
+  if alike.any(other => other.name == name) { return }
+  if alike.any(other => is_same_look(look, other.look)) {
     fail row.invalid(
-      "{column} \"{name}\" looks like an earlier one, but differs in its spaces, accents or invisible characters"
+      "{column} \"{name}\" looks like an earlier one, but differs in its spaces, accents or invisible characters, or in its case or quotes"
     )
   }
+
+  alike.push(Spelling { name, look })
 }
 
-fn look(name: Str) -> Text {
+fn is_same_look(a: Str, b: Str) -> Bool {
+  require a.char_count() == b.char_count()
+
+  others = b.char_list()
+  for index, char in a.char_list() {
+    if char != others[index] and not differ_in_case(char, others[index]) { return false }
+  }
+
+  true
+}
+
+// I is the capital of i, but in Turkish it's the capital of ı, and İ is that of i. Since i and ı
+// are different letters, no one folding can stand for all three pairs.
+table differ_in_case(a: Char, b: Char) -> Bool {
+  'I' | 'i' or 'ı' => true
+  'i' | 'I' or 'İ' => true
+  'ı' | 'I'        => true
+  'İ' | 'i'        => true
+  _   | _          => false
+}
+
+// Leaves out what retyping may change, apart from the case of an i.
+fn look_of(name: Str) -> Text {
   var visible = ""
   for char in name.chars {
     if not unicode.is_default_ignorable(char) { visible.push_char(char) }
   }
 
-  unicode.nfc(unicode.words(visible).join(" "))
+  // Accents have to be in one form both before and after folding, which can change them.
+  decomposed = unicode.nfd(unicode.words(visible).join(" "))
+  folded = unicode.nfd(decomposed.split('I').map(part => unicode.fold_full(part)).join("I"))
+  var straight = ""
+  for char in folded.chars { straight.push_char(straighten(char)) }
+
+  // İ has come apart into I and a dot, or was typed as i and a dot, its small form outside Turkish.
+  straight.replace("I\u{307}", "İ").replace("i\u{307}", "İ")
+}
+
+fn straighten(char: Char) -> Char {
+  match char {
+    '\u{2018}'..='\u{201b}' | '\u{2bc}' => '\''
+    '\u{201c}'..='\u{201f}' => '"'
+    else => char
+  }
 }
