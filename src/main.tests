@@ -410,3 +410,13 @@ test "a retyped sensor doesn't lose its reading" with scenarios {
 }
 
 const too_close = "looks like an earlier one, but differs in its spaces, accents or invisible characters, or in its case or quotes"
+
+test "a worst case of 0 doesn't let a dead sensor cost nothing" with scenarios {
+  zero = each("0", "0.000", "00", "-0", "+0", "0e3", "0.0000")
+  robe = "Silk robe,east,2027-03-01T00:00:00Z,2027-03-01T02:00:00Z,100,{zero}"
+  with_example(() => {
+    expect run_rows([robe], ["2027-01-01T00:00:00Z,east,50"], "--max-age 2h") == refusal(
+      "art.csv:2: worst_case_lux is \"{zero}\", but must be a number from 0.001 to about 9e15, with at most 3 decimal places"
+    )
+  })
+}
