@@ -100,6 +100,9 @@ pub fn Artwork.assess(self, sensors: Sensors, max_age: MaxAge) -> Assessment {
   claim result.exposure.assumed
     == @displays.sum(display => display.worst_case * display.missing_seconds(sensors, max_age))
 
+  // Missing time never costs nothing: each second of it adds to what's assumed.
+  claim result.exposure.assumed >= result.exposure.missing_seconds
+
   var exposure = Exposure {}
   for display in @displays {
     added = display.exposure(sensors, max_age)
