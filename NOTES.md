@@ -1,8 +1,7 @@
 # Notes
 
 ## Open questions about the spec
-- **May a worst case be 0?** It's accepted, which suits a piece in a closed drawer, but then a dead
-  sensor does cost nothing. The alternative is to refuse it.
+None.
 
 ## Rules that must always hold
 1. Every second on display is charged exactly once, as measured or as missing.
@@ -19,6 +18,7 @@
    that can't be seen.
 9. A display that's given in dates is charged for every second of those days at the museum, and for
    no other. The zone is never guessed, or taken from the machine.
+10. Missing time never costs nothing, so a worst case of 0 is refused.
 
 ## Other rules that a user would notice
 - Names of artworks and sensors have to match exactly, apart from spaces around them. Column names

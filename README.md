@@ -45,7 +45,8 @@ a line ending, since a file that was cut short in the middle of `150` would othe
 `to` are timestamps or dates. A date is a whole day in the zone that `--zone` names, from its first
 instant to the first of the next day, so it may have 23 or 25 hours. The `to` day is included. For a
 piece that's shown several times or moved, add rows with the same name and budget, and times that
-don't overlap. They share the one budget.
+don't overlap. They share the one budget. The worst case has to be at least 0.001, though a budget or
+a reading may be 0.
 
 **Readings** has the columns `time,sensor,lux`. Give as many files as you like, in any order. If a
 sensor has different readings for the same second, the brightest is used.
@@ -79,6 +80,7 @@ shorter one.
   latest reading if that's younger than the age limit (the brightest, in a tie), and otherwise at the
   worst case. No second is charged twice.
 - A display with no reading during it, or within the age limit before it, costs the full worst case.
+- Missing time never costs nothing: each second of it is charged at least one millilux-second.
 - If the real light never exceeded the reading that held, or the worst case when none did, the total
   is at least the light that really fell.
 - However readings are shuffled, repeated or split between files, the report is made from the very

@@ -79,6 +79,6 @@ fn parse_display(row: Sheet, museum_zone: Zone?) -> Display {
   Display {
     sensor: row.name("sensor"),
     period: Period { from, until },
-    worst_case: row.lux("worst_case_lux"),
+    worst_case: row.worst_case("worst_case_lux"),
   }
 }

@@ -6,7 +6,7 @@ spec fn display_in(row: Row, museum_zone: Zone?) -> Display? {
   from = row.date_or_timestamp("from", :start, museum_zone) else return none
   until = row.date_or_timestamp("to", :end, museum_zone) else return none
   worst_case = row.thousandths("worst_case_lux") else return none
-  if from >= until or row.text("sensor") == "" { return none }
+  if from >= until or row.text("sensor") == "" or worst_case == 0 { return none }
   Display { sensor: row.text("sensor"), period: Period { from, until }, worst_case }
 }
 

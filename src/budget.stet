@@ -2,10 +2,10 @@
 part budget_spec
 
 import ./timeline { Timeline }
-import ./units { Instant, MaxAge, Millilux, MilliluxSeconds, Period }
+import ./units { Instant, MaxAge, MilliluxSeconds, Period, WorstCase }
 
 // One spell on show, watched by one sensor.
-pub data Display { sensor: Text, period: Period, worst_case: Millilux }
+pub data Display { sensor: Text, period: Period, worst_case: WorstCase }
 
 pub type Artwork {
   pub readonly name: Text,

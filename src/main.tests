@@ -420,3 +420,18 @@ test "a worst case of 0 doesn't let a dead sensor cost nothing" with scenarios {
     )
   })
 }
+
+test "the least worst case is accepted and charged, and a reading or a budget may be 0"
+    with scenarios {
+  robe = "Silk robe,east,2027-03-01T00:00:00Z,2027-03-01T00:00:02Z,0,0.001"
+  readings = ["2027-03-01T00:00:00Z,east,0"]
+  with_example(() => {
+    expect run_rows([robe], readings, "--max-age 2s").exit_code == 0
+
+    outcome = run_rows([robe], readings, "--max-age 1s")
+    expect outcome.exit_code == 1
+    expect outcome.stdout.contains(
+      "Silk robe   0.000     0.000    0.001     -0.001            1s  OVER\n"
+    )
+  })
+}

@@ -55,6 +55,7 @@ table Style | offset_minutes: Int | suffix: Str {
 type Tick = Int where 0 <= it <= 18
 type Ticks = Int where 1 <= it <= 12
 type Brightness = Int where 0 <= it <= 2500  // in millilux
+type WorstCase = Brightness where it >= 1
 
 // How far a budget is above what its piece uses, in thousandths of a lux-hour.
 type Margin = Int where -2 <= it <= 2
@@ -66,7 +67,7 @@ data Stay {
   room: Room,
   from: Tick,
   length: Ticks,
-  worst_case: Brightness,
+  worst_case: WorstCase,
   style: Style,
 }
 

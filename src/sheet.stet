@@ -6,7 +6,7 @@ import csv
 import unicode
 import zone { Zone }
 import ./instants
-import ./units { Instant, Millilux, MilliluxSeconds, Thousandths, seconds_per_hour }
+import ./units { Instant, Millilux, MilliluxSeconds, Thousandths, WorstCase, seconds_per_hour }
 
 pub data InvalidInput { line: Int, message: Text }
 
@@ -76,6 +76,16 @@ pub fn Sheet.lux(self, column: Str) -> Millilux {
   @thousandths(column)
 }
 
+pub fn Sheet.worst_case(self, column: Str) -> WorstCase {
+  claim if @row().thousandths(column) is some(number) and number > 0 {
+    succeeds and result == number
+  } else {
+    fails
+  }
+
+  @thousandths(column, least: 1)
+}
+
 pub fn Sheet.lux_hours(self, column: Str) -> MilliluxSeconds {
   claim if succeeds {
     @row().thousandths(column) is some(number) and result == number * 3600
@@ -113,9 +123,13 @@ pub fn Sheet.date_or_timestamp(
   fail @expected(column, "a date, or {instants.timestamp_form}")
 }
 
-fn Sheet.thousandths(self, column: Str) -> Int {
-  if Thousandths.read(@cell(column)) is some(number) and number >= 0 { return number.units }
-  fail @expected(column, "a number from 0 to about 9e15, with at most 3 decimal places")
+fn Sheet.thousandths(self, column: Str, least: Int = 0) -> Int {
+  if Thousandths.read(@cell(column)) is some(number) and number.units >= least {
+    return number.units
+  }
+
+  lowest = Thousandths.units(least).text().without_trailing_zeros()
+  fail @expected(column, "a number from {lowest} to about 9e15, with at most 3 decimal places")
 }
 
 fn Sheet.cell(self, column: Str) -> Str {

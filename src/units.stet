@@ -13,6 +13,9 @@ pub type MaxAge = Int where it >= 1
 
 pub type Millilux = Int where it >= 0
 
+// What missing time is charged at. It's never 0, or a dead sensor would cost nothing.
+pub type WorstCase = Millilux where it >= 1
+
 // Lux and lux-hours as people write them.
 pub type Thousandths = Decimal(3)
 
