@@ -1,7 +1,11 @@
 # Notes
 
 ## Open questions about the spec
-None.
+- **Do `Maße` and `Masse` differ only in case?** Both are `MASSE` in capitals, so they're refused as
+  too close. The alternative is to keep `ß` and `ss` apart, and refuse only `ß` beside `SS`.
+- **Do `Αθήνα` and `ΑΘΗΝΑ`?** Greek capitals drop their accents, and French ones often do. They stay
+  apart, as `Rose` and `Rosé` do, so they're two pieces with two budgets. The alternative is to ignore
+  an accent where the other name has a capital.
 
 ## Rules that must always hold
 1. Every second on display is charged exactly once, as measured or as missing.

@@ -69,11 +69,11 @@ in all the readings is charged at the worst case, with a warning.
   when that first passes it. With no `--zone`, no date is accepted.
 
 These proofs take rows and cells as Stet's CSV library defines them, and dates and zones as its time
-libraries do. What amount or timestamp a cell stands for is only tested, and so are dates in other
-years, that `from` takes a day's start and `to` its end, and that a good file is accepted. It's also only
-tested that a file is refused if it's cut off within a line, if stray quotes join its rows, or if two
-names are too close. A file that has lost whole lines from its end can't be told from a
-shorter one.
+libraries do. What amount or timestamp a cell stands for is only tested, and so are finding the zone
+by its name, dates in other years, that `from` takes a day's start and `to` its end, and that a good
+file is accepted. It's also only tested that a file is refused if it's cut off within a line, if stray
+quotes join its rows, or if two names are too close. A file that has lost whole lines from its end
+can't be told from a shorter one.
 
 **Proved, for all readings and displays:**
 - The totals are just what you'd get by looking at each second on display. It's charged at the
@@ -102,7 +102,8 @@ warning of a silent sensor, the order of the pieces, and all the printed text.
 
 One test compares every byte of the report, and the exit code, with a slow model. It generates up to
 three pieces that move between sensors, dates and zones, `--as-of`, exact and rounded figures, and
-readings that are shuffled, repeated and split between files.
+readings that are shuffled, repeated and split between files. Another draws zones from the whole
+database, and checks the seconds that are charged on days around a change of the clocks.
 
 **Checked at run time:** totals have 128 bits, and an overflow would stop the program. A test shows
 that the greatest brightness fits for all of the years 0 to 9999. That no input crashes the program
