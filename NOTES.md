@@ -1,11 +1,9 @@
 # Notes
 
 ## Open questions about the spec
-- **Do `Maße` and `Masse` differ only in case?** Both are `MASSE` in capitals, so they're refused as
-  too close. The alternative is to keep `ß` and `ss` apart, and refuse only `ß` beside `SS`.
-- **Do `Αθήνα` and `ΑΘΗΝΑ`?** Greek capitals drop their accents, and French ones often do. They stay
-  apart, as `Rose` and `Rosé` do, so they're two pieces with two budgets. The alternative is to ignore
-  an accent where the other name has a capital.
+- **Should a timestamp in the last hours of 9999 be accepted?** West of Greenwich, a "Take down by"
+  such as `9999-12-31T22:00:00-05:00` is in the year 10000 in UTC. It's printed, but `to` and `--as-of`
+  refuse it, as they always have, since nothing may change without `--plan`.
 
 ## Rules that must always hold
 1. Every second on display is charged exactly once, as measured or as missing.
@@ -23,6 +21,10 @@
 9. A display that's given in dates is charged for every second of those days at the museum, and for
    no other. The zone is never guessed, or taken from the machine.
 10. Missing time never costs nothing, so a worst case of 0 is refused.
+11. If the light goes as forecast, a piece that comes down at its "Take down by" time is within
+    budget, and one second later it's over.
+12. A plan never changes what's been charged. Missing time still costs the worst case, even in hours
+    that the plan calls dark.
 
 ## Other rules that a user would notice
 - Names of artworks and sensors have to match exactly, apart from spaces around them. Column names
@@ -31,6 +33,8 @@
   file of artworks aren't compared, with each other or with those in the readings.
 - Case is Unicode's full folding, so `ß` matches `ss` and `SS`, and `ﬁ` matches `fi`. Turkish pairs
   count too: `I` matches `i` or `ı`, and `İ` matches `i`. But `i` and `ı` stay apart, as do `I` and `İ`.
+- So `Maße` and `Masse` are refused as too close. Capitals that drop an accent, as in `Αθήνα` and
+  `ΑΘΗΝΑ`, stay apart.
 - `'` matches `‘ ’ ‚ ‛ ʼ`, and `"` matches `“ ” „ ‟`. Single and double marks stay apart, and so do
   guillemets, primes and backticks.
 - Artworks are reported in the order that they're first named. A file with none is refused.
@@ -56,3 +60,14 @@
   don't change the exit code.
 - Of equally bright readings above the worst case, a warning names the earliest in the first row of
   artworks that has one.
+- A plan may have no rows, or be empty. All the time to come then costs the worst case.
+- A plan's days and times have to be written just as README.md shows, so `mon`, `Mon - Fri`, `9:00` and
+  `09:00:00` are refused. It may name a sensor whose displays are all over.
+- A row for a date doesn't replace the weekly rows, so it can brighten that day but never dim it. A
+  planned light above the worst case is forecast in full.
+- A plan goes by the day that the clock shows, even where clocks went back across midnight.
+- If "Take down by" is the very start of a display, the piece can't go up. Remove that row, since a
+  `to` that equals its `from` is refused.
+- "Take down by" is in UTC if the museum's time can't be written as a timestamp: its offset has
+  seconds, as Liberia's did until 1972, or its year isn't from 0 to 9999.
+- A plan's two warnings come together for each piece and sensor, with the one for unplanned time first.
