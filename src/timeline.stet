@@ -12,8 +12,12 @@ pub type Timeline { pub readonly readings: List<Reading> }
   claim in_order(@readings)
   claim every i in 1..@readings.size { @readings[i - 1] != @readings[i] }
 
-// The part of a period that readings cover, and the light that they measured in it.
+// The part of a period that readings or a plan cover, and the light that they give it.
 pub data Coverage { seconds: Int, light: MilliluxSeconds }
+
+pub fn Coverage.plus(self, other: Coverage) -> Coverage {
+  Coverage { seconds: @seconds + other.seconds, light: @light + other.light }
+}
 
 pub fn Timeline.new(take readings: List<Reading>) -> Timeline {
   claim same_readings(result.readings, old readings)
