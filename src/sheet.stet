@@ -132,13 +132,13 @@ fn Sheet.thousandths(self, column: Str, least: Int = 0) -> Int {
   fail @expected(column, "a number from {lowest} to about 9e15, with at most 3 decimal places")
 }
 
-fn Sheet.cell(self, column: Str) -> Str {
+pub fn Sheet.cell(self, column: Str) -> Str {
   claim result == @row().text(column)
 
   unicode.trim(@reader.get(column) else panic("the header was checked for this column"))
 }
 
-fn Sheet.expected(self, column: Str, form: Str) -> InvalidInput {
+pub fn Sheet.expected(self, column: Str, form: Str) -> InvalidInput {
   @invalid("{column} is \"{@cell(column)}\", but must be {form}")
 }
 

@@ -1,0 +1,54 @@
+// Reads the plan, which has a row for each time that a sensor's light is meant to be on, or off.
+import time
+import ./budget { Artwork }
+import ./day_plan { Hours, TimeOfDay }
+import ./plan { Days, Lighting, Weekday }
+import ./sheet { Sheet }
+
+const weekday_names: [Str; 7] = ["Mon", "Tue", "Wed", "Thu", "Fri", "Sat", "Sun"]
+
+const days_form = "a day from Mon to Sun, a range such as Fri-Mon, or a date"
+const time_form = "a time from 00:00 to 24:00, written as HH:MM"
+
+pub fn parse(text: Str, artworks: [Artwork]) -> List<Lighting> {
+  sensors = Set.of(artworks.flat_map(artwork => artwork.displays.map(display => display.sensor)))
+  var rows = Sheet.new(text, ["sensor", "days", "from", "to", "lux"]), lighting = List<Lighting>()
+  while rows.next() {
+    sensor = rows.name("sensor")
+    if not sensors.has(sensor) { fail rows.invalid("no artwork has the sensor \"{sensor}\"") }
+    lighting.push(parse_lighting(rows))
+  }
+
+  lighting
+}
+
+fn parse_lighting(row: Sheet) -> Lighting {
+  days = parse_days(row.cell("days")) else fail row.expected("days", days_form)
+  from = parse_time(row.cell("from")) else fail row.expected("from", time_form)
+  until = parse_time(row.cell("to")) else fail row.expected("to", time_form)
+  if until <= from {
+    fail row.invalid("to has to be later than from, on the same day")
+  }
+
+  Lighting {
+    sensor: row.name("sensor"),
+    days,
+    hours: Hours { from, until },
+    brightness: row.lux("lux"),
+  }
+}
+
+fn parse_days(text: Str) -> Days? {
+  if time.Date.parse(text) is some(date) { return Days.date(date.day_number()) }
+  (first, last) = text.cut('-')
+  Days.weekly(try parse_weekday(first), try parse_weekday(last else first))
+}
+
+fn parse_weekday(text: Str) -> Weekday? { try weekday_names.find(text) }
+
+fn parse_time(text: Str) -> TimeOfDay? {
+  (hour, some(minute)) = text.cut(':') else return none
+  if hour.size != 2 or minute.size != 2 { return none }
+  (hours, minutes) = (Int(try hour.parse_digits(10)), Int(try minute.parse_digits(10)))
+  if minutes < 60 { TimeOfDay.of((hours * 60 + minutes) * 60) } else { none }
+}
