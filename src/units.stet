@@ -34,6 +34,11 @@ pub fn Period.before(self, cutoff: Instant) -> Period {
   Period { from: min(@from, cutoff), until: min(@until, cutoff) }
 }
 
+// If they don't overlap, this is empty, and at the nearer end of `outer`.
+pub fn Period.within(self, outer: Period) -> Period {
+  Period { from: @from.clamp(outer.from, outer.until), until: @until.clamp(outer.from, outer.until) }
+}
+
 pub fn Period.overlaps(self, other: Period) -> Bool {
   claim result == any second in @from..@until { other.from <= second < other.until }
 
