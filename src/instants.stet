@@ -62,3 +62,15 @@ spec fn has_reached(museum: Zone, at: Moment, date: time.Date, edge: DayEdge) ->
 }
 
 pub fn format(at: Instant) -> Text { time.Timestamp.of(Moment.from_seconds(at)).text() }
+
+// Writes the museum's time with its offset, or else the time in UTC if no timestamp can hold that.
+// Timestamp.format_with_offset won't do, since the museum's last day of 9999 may outlast UTC's.
+pub fn format_in(museum: Zone, at: Instant) -> Text {
+  offset = museum.offset_at(Moment.from_seconds(at)).seconds
+  clock = at + offset
+  is_writable = offset % 60 == 0 and time.min_millis <= clock * 1000 <= time.max_millis
+  if offset == 0 or not is_writable { return format(at) }
+  sign = if offset < 0 { "-" } else { "+" }
+  minutes = offset.abs() / 60
+  "{format(clock).trim_suffix("Z")}{sign}{(minutes / 60).zero_pad(2)}:{(minutes % 60).zero_pad(2)}"
+}

@@ -51,3 +51,33 @@ test "the first and last dates that can be written are whole days in every zone"
       is none
   }
 }
+
+fn zone_named(name: Str) -> Zone { tzdata.load(name) else panic("it's in the database") }
+
+test "a time is written with the museum's offset, or in UTC if that can't be done" {
+  (name, utc, written) = each(
+    ("America/New_York", "2024-11-03T05:59:59Z", "2024-11-03T01:59:59-04:00"),
+    ("America/New_York", "2024-11-03T06:00:00Z", "2024-11-03T01:00:00-05:00"),
+    ("America/St_Johns", "2024-01-01T00:00:00Z", "2023-12-31T20:30:00-03:30"),
+    ("Asia/Kathmandu", "2024-01-01T00:00:00Z", "2024-01-01T05:45:00+05:45"),
+    ("Europe/London", "2024-01-01T00:00:00Z", "2024-01-01T00:00:00Z"),
+    ("Africa/Monrovia", "1971-01-01T00:00:00Z", "1971-01-01T00:00:00Z"),
+    ("Asia/Tokyo", "9999-12-31T15:00:00Z", "9999-12-31T15:00:00Z"),
+    ("Etc/GMT+5", "0000-01-01T04:59:59Z", "0000-01-01T04:59:59Z"),
+  )
+  expect format_in(zone_named(name), parse_timestamp(utc) else panic("it's a time")) == written
+}
+
+test "the museum's last second can be written after UTC's has passed" {
+  museum = zone_named("America/New_York")
+  end = parse_date_or_timestamp("9999-12-31", :end, museum) else panic("it's a date")
+  expect format_in(museum, end - 1) == "9999-12-31T23:59:59-05:00"
+}
+
+type UtcSecond = Int where -62_167_219_200 <= it <= 253_402_300_799
+
+test "a time that's written in any zone reads back as the same second" (at: UtcSecond, pick: u16) {
+  names = tzdata.names()
+  museum = zone_named(names[Int(pick) % names.size])
+  expect parse_date_or_timestamp(format_in(museum, at), :end, museum) == at
+}

@@ -1,8 +1,11 @@
 // Lays out the report. This is the only place where anything is rounded.
 import printf
 import unicode
+import zone { Zone }
 import ./budget { Assessment }
-import ./units { seconds_per_day, seconds_per_hour }
+import ./forecast { Forecast }
+import ./instants
+import ./units { MilliluxSeconds, seconds_per_day, seconds_per_hour }
 
 // `step` is how many millilux-seconds the last printed digit stands for.
 pub table Unit     | title: Str         | step: Int {
@@ -18,6 +21,14 @@ pub fn render(assessments: [Assessment], unit: Unit) -> Text {
   columns = unicode.format_table(rows, [:left, :right, :right, :right, :right, :right, :left])
   over_budget = assessments.count(assessment => assessment.is_over_budget())
   "Light exposure in {unit.title}\n\n{columns}\nOver budget: {over_budget} of {assessments.size}\n"
+}
+
+pub fn render_forecasts(forecasts: [Forecast], museum: Zone, unit: Unit) -> Text {
+  var rows: List<List<Text>> = [["Artwork", "To come", "Remaining at end", "Take down by"]]
+  for forecast in forecasts { rows.push(forecast_row(forecast, museum, unit)) }
+  columns = unicode.format_table(rows, [:left, :right, :right, :left])
+  over_budget = forecasts.count(forecast => forecast.ends_over_budget())
+  "\nForecast\n\n{columns}\nOver budget by the end: {over_budget} of {forecasts.size}\n"
 }
 
 pub fn render_warnings(warnings: [Text]) -> Text {
@@ -40,6 +51,21 @@ fn row(assessment: Assessment, unit: Unit) -> List<Text> {
   ]
 }
 
+fn forecast_row(forecast: Forecast, museum: Zone, unit: Unit) -> List<Text> {
+  take_down: Text = match forecast.take_down {
+    :already_over => "already over"
+    :by(second) => instants.format_in(museum, second)
+    :no_need => "no need"
+  }
+
+  [
+    forecast.name,
+    format_exposure(forecast.to_come, unit),
+    format_steps(round_down(forecast.remaining_at_end, unit), unit),
+    take_down,
+  ]
+}
+
 // An assessment's amounts, counted in a Unit's steps.
 data Figures { budget: i128, measured: i128, assumed: i128, remaining: i128 }
 
@@ -54,11 +80,27 @@ fn round_cautiously(assessment: Assessment, unit: Unit) -> Figures {
   claim (result.remaining < 0) == assessment.is_over_budget()
 
   Figures {
-    budget: assessment.budget.floor_div(unit.step),
-    measured: (assessment.exposure.measured + unit.step - 1).floor_div(unit.step),
-    assumed: (assessment.exposure.assumed + unit.step - 1).floor_div(unit.step),
-    remaining: assessment.remaining().floor_div(unit.step),
+    budget: round_down(assessment.budget, unit),
+    measured: round_up(assessment.exposure.measured, unit),
+    assumed: round_up(assessment.exposure.assumed, unit),
+    remaining: round_down(assessment.remaining(), unit),
   }
+}
+
+fn round_up(amount: MilliluxSeconds, unit: Unit) -> i128 {
+  claim 0 <= result * unit.step - amount < unit.step
+
+  (amount + unit.step - 1).floor_div(unit.step)
+}
+
+fn round_down(amount: MilliluxSeconds, unit: Unit) -> i128 {
+  claim 0 <= amount - result * unit.step < unit.step
+
+  amount.floor_div(unit.step)
+}
+
+pub fn format_exposure(amount: MilliluxSeconds, unit: Unit) -> Text {
+  format_steps(round_up(amount, unit), unit)
 }
 
 fn format_steps(steps: i128, unit: Unit) -> Text {

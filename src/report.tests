@@ -37,6 +37,28 @@ test "millilux-seconds are exact" {
     """
 }
 
+test "rounding never flatters a forecast" {
+  forecasts = [
+    Forecast { name: "Spent", to_come: 3_600_000, remaining_at_end: 0, take_down: :no_need },
+    Forecast { name: "Under", to_come: 1, remaining_at_end: 3599, take_down: :no_need },
+    Forecast { name: "Soon", to_come: 3601, remaining_at_end: -1, take_down: :by(61) },
+    Forecast { name: "Over", to_come: 0, remaining_at_end: -3601, take_down: :already_over },
+  ]
+  expect render_forecasts(forecasts, Zone.new_utc(), :lux_hours) == """
+
+    Forecast
+
+    Artwork  To come  Remaining at end  Take down by
+    Spent      1.000             0.000  no need
+    Under      0.001             0.000  no need
+    Soon       0.002            -0.001  1970-01-01T00:01:01Z
+    Over       0.000            -0.002  already over
+
+    Over budget by the end: 2 of 4
+
+    """
+}
+
 test "a name can't forge a row or control the terminal" {
   text = render([piece("Print\n\u{1b}[2K", 0)], :lux_hours)
   expect text.contains("Print\u{fffd}\u{fffd}[2K")

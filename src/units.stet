@@ -36,7 +36,10 @@ pub fn Period.before(self, cutoff: Instant) -> Period {
 
 // If they don't overlap, this is empty, and at the nearer end of `outer`.
 pub fn Period.within(self, outer: Period) -> Period {
-  Period { from: @from.clamp(outer.from, outer.until), until: @until.clamp(outer.from, outer.until) }
+  Period {
+    from: @from.clamp(outer.from, outer.until),
+    until: @until.clamp(outer.from, outer.until),
+  }
 }
 
 pub fn Period.overlaps(self, other: Period) -> Bool {
