@@ -8,26 +8,36 @@ import tzdata
 import zone { Zone }
 import ./artworks_file
 import ./budget { Artwork, Sensors }
+import ./forecast { Forecast }
 import ./instants
+import ./plan { Plan }
+import ./plan_file
 import ./readings_file { ReadingLog }
 import ./report
 import ./sheet
-import ./units { MaxAge }
+import ./units { Instant, MaxAge }
 import ./warnings
 
 // Totals the light on each artwork against its budget, and charges missing time at the worst case.
 // ARTWORKS is a CSV file with the columns artwork,sensor,from,to,budget_lux_hours,worst_case_lux.
 // READINGS are CSV files with the columns time,sensor,lux.
-// Exits with 0 if every piece is within its budget, 1 if any is over, and 2 for bad input.
+// The plan is a CSV file with the columns sensor,days,from,to,lux.
+// Exits with 1 if any piece is over budget, else with 4 if the plan will put one over, else with 0.
+// Exits with 2 for bad input.
 data Options {
   artworks: cli.File,
   readings: Files,
   max_age: WholeSeconds,  // how long a reading may hold, such as 90s, 15m or 2h
   zone_name: ZoneName?,   // the museum's time zone, such as Europe/Paris, which plain dates need
   as_of: Cutoff?,         // count display time only up to this time, or to the end of this date
+  plan: cli.File?,        // forecast the rest from this lighting plan, given --as-of and --zone
   exact: Bool,            // print millilux-seconds, with no rounding
 }
-  where zone_name is not none or not (as_of is some(when) and instants.is_date(when)),
+  where plan is none or as_of is not none or zone_name is not none,
+    "--plan needs --as-of and --zone",
+    plan is none or as_of is not none, "--plan needs --as-of",
+    plan is none or zone_name is not none, "--plan needs --zone",
+    zone_name is not none or not (as_of is some(when) and instants.is_date(when)),
     "--as-of is a date, which needs a time zone, so give --zone"
 
 type Files = List<cli.File> where it.size > 0, "needs at least one file"
@@ -49,7 +59,8 @@ Options is cli.Cli {
   readings as "READINGS",
   max_age as "--max-age TIME",
   zone_name as "--zone NAME",
-  as_of as "--as-of WHEN"
+  as_of as "--as-of WHEN",
+  plan as "--plan FILE"
 }
 
 // This uses the database that's built in, since the machine's has names for its own zone too.
@@ -65,7 +76,10 @@ fn load<T: Owned>(file: cli.File, parse: fn(Str) -> T fails sheet.InvalidInput) 
   }
 }
 
-data Outcome { text: Text, is_any_over_budget: Bool }
+// What a forecast is made from. These artworks still have the display time from `cutoff` on.
+data Outlook { artworks: List<Artwork>, cutoff: Instant, plan: Plan }
+
+data Outcome { text: Text, is_any_over_budget: Bool, ends_any_over_budget: Bool }
 
 fn run(options: Options) -> Outcome {
   // There's no outcome unless every file was understood.
@@ -80,7 +94,7 @@ fn run(options: Options) -> Outcome {
   }
 
   // Every piece in the file is judged, with the user's age limit, and cut off only by --as-of.
-  claim before judge(judged, _, max_age, _) {
+  claim before judge(judged, _, max_age, _, _) {
     max_age == options.max_age.seconds()
       and any artworks_file.parse returned parsed { judged == counted(parsed, options) }
   }
@@ -89,20 +103,28 @@ fn run(options: Options) -> Outcome {
   claim before artworks_file.parse(_, used_zone) { identical(used_zone, options.museum_zone()) }
 
   museum_zone = options.museum_zone()
-  var artworks = load(options.artworks, text => artworks_file.parse(text, museum_zone))
-  var heading = ""
+  artworks = load(options.artworks, text => artworks_file.parse(text, museum_zone))
+  var so_far = artworks, cutoff: Instant? = none, heading = ""
   if options.as_of is some(when) {
-    cutoff = instants.parse_date_or_timestamp(when, :end, museum_zone)
+    end = instants.parse_date_or_timestamp(when, :end, museum_zone)
       else panic("the options were checked")
-    artworks = artworks.map(artwork => artwork.as_of(cutoff))
+    so_far = artworks.map(artwork => artwork.as_of(end))
+    cutoff = end
     heading = "As of {when}: later display time isn't counted.\n"
   }
 
   var log = ReadingLog.new()
   for file in options.readings { load(file, text => log.add_file(text)) }
 
+  var outlook: Outlook? = none
+  if options.plan is some(file) {
+    rows = load(file, text => plan_file.parse(text, artworks))
+    (some(end), some(museum)) = (cutoff, museum_zone) else panic("the options were checked")
+    outlook = Outlook { artworks, cutoff: end, plan: Plan.new(rows, museum) }
+  }
+
   unit: report.Unit = if options.exact { :millilux_seconds } else { :lux_hours }
-  outcome = judge(artworks, log.into_sensors(), options.max_age.seconds(), unit)
+  outcome = judge(so_far, log.into_sensors(), options.max_age.seconds(), unit, outlook)
   Outcome { ..outcome, text: heading + outcome.text }
 }
 
@@ -113,16 +135,31 @@ spec fn counted(artworks: [Artwork], options: Options) -> List<Artwork> {
 }
 
 // The outcome depends on nothing but these arguments, so the same readings give the same report.
-fn judge(artworks: [Artwork], sensors: Sensors, max_age: MaxAge, unit: report.Unit) -> Outcome
-    uses nothing {
+fn judge(
+  artworks: [Artwork],
+  sensors: Sensors,
+  max_age: MaxAge,
+  unit: report.Unit,
+  outlook: Outlook?,
+) -> Outcome uses nothing {
   claim result.is_any_over_budget
     == any artwork in artworks { artwork.charge(sensors, max_age) > artwork.budget }
 
   assessments = artworks.map(artwork => artwork.assess(sensors, max_age))
   problems = artworks.flat_map(artwork => warnings.find(artwork, sensors, max_age))
+  var text = report.render(assessments, unit), forecasts = List<Forecast>()
+  if outlook is some(ahead) {
+    for index, artwork in ahead.artworks {
+      forecasts.push(Forecast.of(artwork, assessments[index].remaining(), ahead.cutoff, ahead.plan))
+    }
+
+    text.add(report.render_forecasts(forecasts, ahead.plan.museum, unit))
+  }
+
   Outcome {
-    text: report.render(assessments, unit) + report.render_warnings(problems),
+    text: text + report.render_warnings(problems),
     is_any_over_budget: assessments.any(assessment => assessment.is_over_budget()),
+    ends_any_over_budget: forecasts.any(piece => piece.ends_over_budget()),
   }
 }
 
@@ -130,7 +167,15 @@ fn main() -> u8 {
   claim if run failed _ { result == 2 and io.write_stdout never called }
   claim every run returned outcome {
     result
-      == if not io.write_stdout returned _ { 3 } else if outcome.is_any_over_budget { 1 } else { 0 }
+      == if not io.write_stdout returned _ {
+        3
+      } else if outcome.is_any_over_budget {
+        1
+      } else if outcome.ends_any_over_budget {
+        4
+      } else {
+        0
+      }
   }
 
   options = cli.read<Options>("lightbudget", reject_repeats: true) catch e { return cli.report(e) }
@@ -142,5 +187,5 @@ fn main() -> u8 {
     return io.report(3, "lightbudget: the report is incomplete: {e}")
   }
 
-  if outcome.is_any_over_budget { 1 } else { 0 }
+  if outcome.is_any_over_budget { 1 } else if outcome.ends_any_over_budget { 4 } else { 0 }
 }

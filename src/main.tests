@@ -435,3 +435,160 @@ test "the least worst case is accepted and charged, and a reading or a budget ma
     )
   })
 }
+
+// The same as run_rows, with these rows in plan.csv.
+fn run_plan(displays: [Str], readings: [Str], rows: [Str], options: Str) -> CommandResult {
+  var text = "sensor,days,from,to,lux\n"
+  for row in rows { text.add("{row}\n") }
+  write_file("plan.csv", text)
+  run_rows(displays, readings, "{options} --plan plan.csv")
+}
+
+test "a forecast says when a piece has to come down, across a change of the clocks" with scenarios {
+  displays = [
+    "Silk robe,east,2027-03-02,2027-03-21,5000,80",
+    "City map,east,2027-03-02,2027-03-21,7200,80",
+  ]
+  readings = [
+    "2027-03-02T00:00:00-05:00,east,0",
+    "2027-03-02T10:00:00-05:00,east,50",
+    "2027-03-02T18:00:00-05:00,east,0",
+  ]
+  rows = [
+    "east,Mon-Sun,00:00,24:00,0",
+    "east,Tue-Sun,10:00,18:00,50",
+  ]
+  options = "--max-age 12h --zone America/New_York --as-of 2027-03-02"
+  with_example(() => {
+    outcome = run_plan(displays, readings, rows, options)
+    expect outcome.exit_code == 4
+    expect outcome.stdout == """
+      As of 2027-03-02: later display time isn't counted.
+      Light exposure in lux-hours
+
+      Artwork       Budget  Measured  Assumed  Remaining  Missing time  Status
+      Silk robe  5,000.000   400.000    0.000  4,600.000          none  ok
+      City map   7,200.000   400.000    0.000  6,800.000          none  ok
+
+      Over budget: 0 of 2
+
+      Forecast
+
+      Artwork      To come  Remaining at end  Take down by
+      Silk robe  6,800.000        -2,200.000  2027-03-16T14:00:00-04:00
+      City map   6,800.000             0.000  no need
+
+      Over budget by the end: 1 of 2
+
+      """
+  })
+}
+
+test "a piece's displays are forecast in order of time, each under its own sensor" with scenarios {
+  displays = [
+    "Print,west,2027-06-11,2027-06-14,1150,100",
+    "Print,east,2027-06-05,2027-06-07,1150,100",
+  ]
+  readings = [
+    "2027-05-01T00:00:00Z,east,0",
+    "2027-05-01T00:00:00Z,west,0",
+  ]
+  rows = [
+    "east,Sat-Mon,10:00,17:00,50",
+    "east,2027-06-05,16:00,19:00,25",
+    "east,Mon-Sun,00:00,24:00,0",
+    "west,Mon-Sun,00:00,24:00,0",
+    "west,Fri,10:00,11:00,50",
+    "west,Sat,09:30,17:00,30",
+  ]
+  options = "--max-age 1h --zone Europe/Amsterdam --as-of 2027-05-31"
+  with_example(() => {
+    outcome = run_plan(displays, readings, rows, options)
+    expect outcome.exit_code == 4
+    expect outcome.stdout == """
+      As of 2027-05-31: later display time isn't counted.
+      Light exposure in lux-hours
+
+      Artwork     Budget  Measured  Assumed  Remaining  Missing time  Status
+      Print    1,150.000     0.000    0.000  1,150.000          none  ok
+
+      Over budget: 0 of 1
+
+      Forecast
+
+      Artwork    To come  Remaining at end  Take down by
+      Print    1,375.000          -225.000  2027-06-12T09:30:00+02:00
+
+      Over budget by the end: 1 of 1
+
+      """
+  })
+}
+
+test "a forecast counts a repeated hour twice, and a skipped one never" with scenarios {
+  displays = [
+    "Spring,hall,2027-03-14,2027-03-14,30,100",
+    "Autumn,hall,2027-11-07,2027-11-07,25.001,100",
+  ]
+  readings = ["2027-01-01T00:00:00Z,hall,0"]
+  rows = [
+    "hall,Sun,00:00,24:00,0",
+    "hall,Sun,01:00,03:00,20",
+  ]
+  options = "--max-age 1h --zone America/New_York --as-of 2027-03-01T12:00:00Z --exact"
+  with_example(() => {
+    outcome = run_plan(displays, readings, rows, options)
+    expect outcome.exit_code == 4
+    expect outcome.stdout == """
+      As of 2027-03-01T12:00:00Z: later display time isn't counted.
+      Light exposure in millilux-seconds
+
+      Artwork       Budget  Measured  Assumed    Remaining  Missing time  Status
+      Spring   108,000,000         0        0  108,000,000          none  ok
+      Autumn    90,003,600         0        0   90,003,600          none  ok
+
+      Over budget: 0 of 2
+
+      Forecast
+
+      Artwork      To come  Remaining at end  Take down by
+      Spring    72,000,000        36,000,000  no need
+      Autumn   216,000,000      -125,996,400  2027-11-07T01:15:00-05:00
+
+      Over budget by the end: 1 of 2
+
+      """
+  })
+}
+
+const robe_for_a_week = "Robe,east,2027-03-01T00:00:00Z,2027-03-08T00:00:00Z,5000,100"
+
+test "a plan needs --as-of and --zone" with scenarios {
+  (options, missing) = each(
+    ("--zone UTC", "--as-of"),
+    ("--as-of 2027-03-01T00:00:00Z", "--zone"),
+    ("--as-of 2027-03-01", "--zone"),
+    ("", "--as-of and --zone"),
+  )
+  with_example(() => {
+    expect run_plan(
+      [robe_for_a_week],
+      [],
+      ["east,Mon-Sun,10:00,18:00,50"],
+      "--max-age 1h {options}",
+    ) == refusal("--plan needs {missing} (see --help)")
+  })
+}
+
+test "a bad plan is named with its line, and there's no report" with scenarios {
+  options = "--max-age 1h --zone UTC --as-of 2027-03-01"
+  misspelled = ["east,Mon-Sun,00:00,24:00,0", "eats,Tue-Sun,10:00,18:00,50"]
+  with_example(() => {
+    expect run_plan([robe_for_a_week], [], misspelled, options)
+      == refusal(`plan.csv:3: no artwork has the sensor "eats"`)
+    expect run_plan([robe_for_a_week], [], ["east,Fri,22:00,02:00,50"], options)
+      == refusal("plan.csv:2: to has to be later than from, on the same day")
+    expect run_rows([robe_for_a_week], [], "{options} --plan gone.csv")
+      == refusal("gone.csv: no such file or folder")
+  })
+}
