@@ -12,6 +12,7 @@ import ./forecast { Forecast }
 import ./instants
 import ./plan { Plan }
 import ./plan_file
+import ./plan_warnings
 import ./readings_file { ReadingLog }
 import ./report
 import ./sheet
@@ -146,7 +147,7 @@ fn judge(
     == any artwork in artworks { artwork.charge(sensors, max_age) > artwork.budget }
 
   assessments = artworks.map(artwork => artwork.assess(sensors, max_age))
-  problems = artworks.flat_map(artwork => warnings.find(artwork, sensors, max_age))
+  var problems = artworks.flat_map(artwork => warnings.find(artwork, sensors, max_age))
   var text = report.render(assessments, unit), forecasts = List<Forecast>()
   if outlook is some(ahead) {
     for index, artwork in ahead.artworks {
@@ -154,6 +155,7 @@ fn judge(
     }
 
     text.add(report.render_forecasts(forecasts, ahead.plan.museum, unit))
+    problems += plan_warnings.find(ahead.artworks, ahead.cutoff, ahead.plan, sensors, max_age, unit)
   }
 
   Outcome {

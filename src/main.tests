@@ -592,3 +592,101 @@ test "a bad plan is named with its line, and there's no report" with scenarios {
       == refusal("gone.csv: no such file or folder")
   })
 }
+
+test "time with no plan costs the worst case, and the plan's dark hours don't excuse missing time"
+    with scenarios {
+  displays = [
+    "Drawing,west,2027-03-01,2027-03-03,1000,50",
+    "Fan,hall,2027-03-02,2027-03-03,1500,60",
+  ]
+  rows = [
+    "west,Mon-Sun,00:00,24:00,0",
+    "west,Mon-Sun,10:00,18:00,50",
+    "hall,Tue,10:00,18:00,30",
+  ]
+  options = "--max-age 1h --zone UTC --as-of 2027-03-01"
+  with_example(() => {
+    outcome = run_plan(displays, [], rows, options)
+    expect outcome.exit_code == 1
+    expect outcome.stdout == """
+      As of 2027-03-01: later display time isn't counted.
+      Light exposure in lux-hours
+
+      Artwork     Budget  Measured    Assumed  Remaining  Missing time  Status
+      Drawing  1,000.000     0.000  1,200.000   -200.000            1d  OVER
+      Fan      1,500.000     0.000      0.000  1,500.000          none  ok
+
+      Over budget: 1 of 2
+
+      Forecast
+
+      Artwork    To come  Remaining at end  Take down by
+      Drawing    800.000        -1,000.000  already over
+      Fan      2,640.000        -1,140.000  2027-03-03T05:00:00Z
+
+      Over budget by the end: 2 of 2
+
+      Warnings
+      - Drawing: sensor west has no readings at all
+      - Fan: sensor hall has no readings at all
+      - Fan: sensor hall has no plan for 1d 16h; the worst case was used
+
+      """
+  })
+}
+
+test "a plan is too hopeful if the last 7 days measured more in total" with scenarios {
+  displays = [
+    "Robe,east,2027-03-11,2027-03-12,5000,100",
+    "Map,west,2027-03-11,2027-03-12,5000,100",
+  ]
+  readings = [
+    "2027-03-03T10:00:00Z,east,90",
+    "2027-03-09T10:00:00Z,east,65",
+    "2027-03-10T10:00:00Z,east,45",
+    "2027-03-09T10:00:00Z,west,55",
+    "2027-03-10T10:00:00Z,west,45",
+    "2027-03-11T10:00:00Z,west,95",
+  ]
+  rows = [
+    "east,Mon-Sun,00:00,24:00,0",
+    "east,Mon-Sun,10:00,18:00,50",
+    "west,Mon-Sun,00:00,24:00,0",
+    "west,Mon-Sun,10:00,18:00,50",
+  ]
+  options = "--max-age 8h --zone UTC --as-of 2027-03-10"
+  with_example(() => {
+    outcome = run_plan(displays, readings, rows, options)
+    expect outcome.exit_code == 0
+    expect outcome.stdout == """
+      As of 2027-03-10: later display time isn't counted.
+      Light exposure in lux-hours
+
+      Artwork     Budget  Measured  Assumed  Remaining  Missing time  Status
+      Robe     5,000.000     0.000    0.000  5,000.000          none  ok
+      Map      5,000.000     0.000    0.000  5,000.000          none  ok
+
+      Over budget: 0 of 2
+
+      Forecast
+
+      Artwork  To come  Remaining at end  Take down by
+      Robe     800.000         4,200.000  no need
+      Map      800.000         4,200.000  no need
+
+      Over budget by the end: 0 of 2
+
+      Warnings
+      - Robe: sensor east measured 80.000 more than planned in the last 7 days
+
+      """
+  })
+}
+
+test "a forecast can begin on the first day that can be written" with scenarios {
+  options = "--max-age 1h --zone UTC --as-of 0000-01-01T00:00:00Z"
+  with_example(() => {
+    outcome = run_plan(["Print,hall,0000-01-01,0000-01-01,1,1"], [], [], options)
+    expect outcome.exit_code == 4 and outcome.stdout.contains("  0000-01-01T01:00:00Z\n")
+  })
+}

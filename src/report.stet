@@ -116,7 +116,7 @@ fn format_steps(steps: i128, unit: Unit) -> Text {
 }
 
 // Writes a length of time exactly, as in "2d 5m 1s".
-fn format_seconds(seconds: Int) -> Text {
+pub fn format_seconds(seconds: Int) -> Text {
   if seconds == 0 { return "none" }
   var parts = List<Text>(), left = seconds
   for (length, letter) in [(seconds_per_day, "d"), (seconds_per_hour, "h"), (60, "m"), (1, "s")] {

@@ -52,6 +52,26 @@ pub fn Timeline.coverage(self, period: Period, max_age: MaxAge) -> Coverage {
   Coverage { seconds, light }
 }
 
+// The seconds for which one reading holds.
+pub data Spell { period: Period, brightness: Millilux }
+
+// Returns the parts of the period in which a reading holds, in order.
+pub fn Timeline.spells(self, period: Period, max_age: MaxAge) -> List<Spell> {
+  first = max(@readings.partition_point(reading => reading.at <= period.from) - 1, 0)
+  var spells = List<Spell>()
+  for index in first..@readings.size {
+    reading = @readings[index]
+    if reading.at >= period.until { break }
+    from = max(reading.at, period.from)
+    until = from + @seconds_held(index, period, max_age)
+    if from < until {
+      spells.push(Spell { period: Period { from, until }, brightness: reading.brightness })
+    }
+  }
+
+  spells
+}
+
 // Returns how many of the period's seconds the reading at `index` holds for.
 fn Timeline.seconds_held(self, index: Size, period: Period, max_age: MaxAge) -> Int {
   require index < @readings.size
