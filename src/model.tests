@@ -73,6 +73,19 @@ data Stay {
 
 data AsOf { at: Tick, style: Style }
 
+type Weekday = Int where 0 <= it <= 6  // Monday is 0.
+type Day = Int where 0 <= it <= 4      // 27 February 2027 is 0, and a Saturday.
+type Mark = Int where 0 <= it <= 24
+type Quarters = Int where 0 <= it <= 4
+
+type LampDays = one(Weekday) | range(Weekday, Weekday) | date(Day)
+
+// A row of the plan, between two marks on the clock.
+data Lamp { room: Room, days: LampDays, marks: (Mark, Mark), brightness: Brightness }
+
+// `allowances` is how much of its light to come each piece's budget has room for.
+data Intent { lamps: List<Lamp>, allowances: [Quarters; 3] }
+
 data Museum {
   place: Place?,
   pace: Pace,
@@ -83,6 +96,7 @@ data Museum {
   max_age: Ticks,
   as_of: AsOf?,
   is_exact: Bool,
+  intent: Intent?,
 }
 
 // The rows of the artworks file, which leave out a stay that would put a piece in two places.
@@ -100,6 +114,29 @@ fn Museum.stays(self) -> List<Stay> {
 
   stays
 }
+
+// A museum can only give a plan along with a zone and --as-of.
+fn Museum.plan(self) -> read Intent? {
+  if @place is not none and @as_of is not none and @intent is some(intent) { intent } else { none }
+}
+
+// The rows of the plan, which leave out a lamp that the command would refuse.
+fn Museum.lamps(self) -> List<Lamp> {
+  intent = @plan() else return []
+  rooms = @stays().map(stay => stay.room)
+  intent.lamps.filter(lamp => lamp.marks.0 != lamp.marks.1 and rooms.has(lamp.room))
+}
+
+// In minutes since the museum's midnight. Marks are hours, or at a quick pace, minutes from tick 0.
+fn Museum.lamp_times(self, lamp: Lamp) -> (Int, Int) {
+  (from, to) = (min(lamp.marks.0, lamp.marks.1), max(lamp.marks.0, lamp.marks.1))
+  if @pace == :four_hours { return (from * 60, to * 60) }
+  start = @clock(@seconds_at(0)) % 86_400 / 60
+  (start + from, start + to)
+}
+
+// Both are in seconds since the start of 27 February 2027, one in UTC and the other at the museum.
+fn Museum.clock(self, seconds: Int) -> Int { seconds + (@place?.offset_hours else 0) * 3600 }
 
 // What the command is given.
 
@@ -155,6 +192,28 @@ fn Museum.readings_text(self, samples: [Sample]) -> Text {
   text
 }
 
+fn hours_and_minutes(minutes: Int) -> Text {
+  "{(minutes / 60).zero_pad(2)}:{(minutes % 60).zero_pad(2)}"
+}
+
+fn Museum.plan_text(self, lamps: [Lamp]) -> Text {
+  names = ["Mon", "Tue", "Wed", "Thu", "Fri", "Sat", "Sun"]
+  var text = "sensor,days,from,to,lux\n"
+  for lamp in lamps {
+    days = match lamp.days {
+      :one(weekday) => "{names[weekday]}"
+      :range(first, last) => "{names[first]}-{names[last]}"
+      :date(day) => date_text(day * 86_400)
+    }
+
+    (from, to) = @lamp_times(lamp)
+    times = "{hours_and_minutes(from)},{hours_and_minutes(to)}"
+    text.add("{lamp.room.label},{days},{times},{decimal(lamp.brightness)}\n")
+  }
+
+  text
+}
+
 fn Museum.options(self) -> Text {
   var options = "--max-age {@max_age * @pace.seconds}s"
   if @place is some(place) { options.add(" --zone {place.zone_name}") }
@@ -162,6 +221,7 @@ fn Museum.options(self) -> Text {
     options.add(" --as-of {@boundary(end.at, end.style, is_end: true)}")
   }
 
+  if @plan() is not none { options.add(" --plan plan") }
   if @is_exact { options.add(" --exact") }
   options
 }
@@ -212,14 +272,111 @@ fn Museum.assumed(self, piece: Piece) -> Int {
 
 fn Museum.used(self, piece: Piece) -> Int { @measured(piece) + @assumed(piece) }
 
-// Budgets are close to what's used, so that every verdict is a close call.
+// Budgets are close to what's used, or will be, so that every verdict is a close call.
 fn Museum.budget(self, piece: Piece) -> Int {
-  max(@used(piece) / 3600 + @margins[Int(piece)], 0) * 3600
+  allowance = if @plan() is some(intent) {
+    @to_come(piece) * intent.allowances[Int(piece)] / 4
+  } else {
+    0
+  }
+
+  max((@used(piece) + allowance) / 3600 + @margins[Int(piece)], 0) * 3600
 }
 
 fn Museum.is_over(self, piece: Piece) -> Bool { @used(piece) > @budget(piece) }
 
+// The forecast looks at a step at a time, during which no light changes.
+fn Museum.step(self) -> Int {
+  if @pace == :four_hours { 3600 } else { 1 }
+}
+
+fn is_on(days: LampDays, day: Int) -> Bool {
+  today = (day + 5) % 7
+  match days {
+    :one(weekday) => today == weekday
+    :range(first, last) if first <= last => first <= today <= last
+    :range(first, last) => today >= first or today <= last
+    :date(date) => day == date
+  }
+}
+
+// The planned light in each step of a tick, along with when that step begins.
+fn Museum.planned(self, room: Room, tick: Int) -> List<(Int, Int?)> {
+  lamps = @lamps().filter(lamp => lamp.room == room)
+  List.filled_by(@pace.seconds / @step(), count => {
+    at = @seconds_at(tick) + count * @step()
+    lit = lamps.filter(lamp => {
+      (from, to) = @lamp_times(lamp)
+      is_on(lamp.days, @clock(at) / 86_400) and from * 60 <= @clock(at) % 86_400 < to * 60
+    })
+
+    (at, lit.map(lamp => Int(lamp.brightness)).max())
+  })
+}
+
+// One step of display time that --as-of leaves out.
+data Prospect { at: Int, room: Room, is_planned: Bool, brightness: Int }
+
+fn Museum.prospects(self, piece: Piece) -> List<Prospect> {
+  end = @as_of else return []
+  var prospects = List<Prospect>()
+  for stay in @stays().filter(stay => stay.piece == piece).sorted_by(stay => stay.from) {
+    for tick in max(stay.from, end.at)..stay.from + stay.length {
+      for (at, planned) in @planned(stay.room, tick) {
+        brightness = planned else stay.worst_case
+        prospects.push(Prospect {
+          at,
+          room: stay.room,
+          is_planned: planned is not none,
+          brightness,
+        })
+      }
+    }
+  }
+
+  prospects
+}
+
+fn Museum.to_come(self, piece: Piece) -> Int {
+  @prospects(piece).sum(prospect => prospect.brightness) * @step()
+}
+
+fn Museum.left_at_end(self, piece: Piece) -> Int { @budget(piece) - @used(piece) - @to_come(piece) }
+
+fn Museum.take_down(self, piece: Piece) -> Text {
+  if @is_over(piece) { return "already over" }
+  var left = @budget(piece) - @used(piece)
+  for prospect in @prospects(piece) {
+    for second in prospect.at..prospect.at + @step() {
+      left -= prospect.brightness
+      if left < 0 { return @museum_time(second) }
+    }
+  }
+
+  "no need"
+}
+
+// Every tick is within 7 days of every other.
+fn Museum.above_plan(self, room: Room) -> Int {
+  var total = 0
+  for tick in 0..(@as_of?.at else 0) {
+    held = @holding(room, tick) else continue
+    for (_, planned) in @planned(room, tick) {
+      if planned is some(brightness) { total += (held.brightness - brightness) * @step() }
+    }
+  }
+
+  total
+}
+
 // What it should print.
+
+fn Museum.museum_time(self, seconds: Int) -> Text {
+  clock = @clock(seconds)
+  hours = (clock - seconds) / 3600
+  offset = if hours == 0 { "Z" } else if hours < 0 { "-0{-hours}:00" } else { "+0{hours}:00" }
+  "{date_text(clock)}T{hours_and_minutes(clock % 86_400 / 60)}:{(clock % 60).zero_pad(2)}{offset}"
+}
 
 // Every figure here is under 1,000 lux-hours, so only exact ones have commas.
 fn Museum.figure(self, amount: Int, rounds_up: Bool) -> Text {
@@ -250,12 +407,13 @@ fn Museum.row(self, piece: Piece) -> List<Text> {
 }
 
 fn line_up(rows: [List<Text>]) -> Text {
-  widths = List.filled_by(6, column => rows.map(row => row[column].char_count()).max() else 0)
+  last = rows[0].size - 1
+  widths = List.filled_by(last, column => rows.map(row => row[column].char_count()).max() else 0)
   var text = ""
   for row in rows {
     text.add(row[0].pad_end(widths[0]))
-    for column in 1..6 { text.add("  {row[column].pad_start(widths[column])}") }
-    text.add("  {row[6]}\n")
+    for column in 1..last { text.add("  {row[column].pad_start(widths[column])}") }
+    text.add("  {row[last]}\n")
   }
 
   text
@@ -289,8 +447,37 @@ fn Museum.warnings(self, piece: Piece, room: Room) -> List<Text> {
   warnings
 }
 
+fn Museum.forecast(self, pieces: [Piece]) -> Text {
+  var rows: List<List<Text>> = [["Artwork", "To come", "Remaining at end", "Take down by"]]
+  for piece in pieces {
+    to_come = @figure(@to_come(piece), rounds_up: true)
+    left = @figure(@left_at_end(piece), rounds_up: false)
+    rows.push([piece.label, to_come, left, @take_down(piece)])
+  }
+
+  over = pieces.count(piece => @left_at_end(piece) < 0)
+  "\nForecast\n\n{line_up(rows)}\nOver budget by the end: {over} of {pieces.size}\n"
+}
+
+fn Museum.plan_warnings(self, piece: Piece, room: Room) -> List<Text> {
+  if @plan() is none { return [] }
+  prospects = @prospects(piece).filter(prospect => prospect.room == room)
+  unplanned = prospects.count(prospect => not prospect.is_planned) * @step()
+  var warnings = List<Text>()
+  if unplanned > 0 {
+    warnings.push("has no plan for {length_text(unplanned)}; the worst case was used")
+  }
+
+  if not prospects.is_empty() and @above_plan(room) > 0 {
+    amount = @figure(@above_plan(room), rounds_up: true)
+    warnings.push("measured {amount} more than planned in the last 7 days")
+  }
+
+  warnings
+}
+
 fn Museum.expected(self) -> CommandResult {
-  var pieces = List<Piece>(), warnings = "", stdout = ""
+  var pieces = List<Piece>(), warnings = "", plan_warnings = "", stdout = ""
   var rows: List<List<Text>> = [
     ["Artwork", "Budget", "Measured", "Assumed", "Remaining", "Missing time", "Status"],
   ]
@@ -302,6 +489,10 @@ fn Museum.expected(self) -> CommandResult {
     for room in rooms {
       for warning in @warnings(piece, room) {
         warnings.add("- {piece.label}: sensor {room.label} {warning}\n")
+      }
+
+      for warning in @plan_warnings(piece, room) {
+        plan_warnings.add("- {piece.label}: sensor {room.label} {warning}\n")
       }
     }
   }
@@ -315,8 +506,11 @@ fn Museum.expected(self) -> CommandResult {
   unit = if @is_exact { "millilux-seconds" } else { "lux-hours" }
   over = pieces.count(piece => @is_over(piece))
   stdout.add("Light exposure in {unit}\n\n{line_up(rows)}\nOver budget: {over} of {pieces.size}\n")
+  if @plan() is not none { stdout.add(@forecast(pieces)) }
+  warnings.add(plan_warnings)
   if warnings != "" { stdout.add("\nWarnings\n{warnings}") }
-  CommandResult { exit_code: if over > 0 { 1 } else { 0 }, stdout }
+  will_be_over = @plan() is not none and pieces.any(piece => @left_at_end(piece) < 0)
+  CommandResult { exit_code: if over > 0 { 1 } else if will_be_over { 4 } else { 0 }, stdout }
 }
 
 test "the report matches the model, however the readings are shuffled, repeated and split" (
@@ -335,12 +529,39 @@ test "the report matches the model, however the readings are shuffled, repeated 
 
   scenarios.run(main.main, autostart: false, () => {
     write_file("art", museum.artworks_text())
+    write_file("plan", museum.plan_text(museum.lamps()))
     write_file("all", museum.readings_text(museum.samples))
     write_file("some", museum.readings_text(mixed[..split]))
     write_file("rest", museum.readings_text(mixed[split..]))
 
     expect run_command("art all {museum.options()}") == expected
     expect run_command("art some rest {museum.options()}") == expected
+  })
+}
+
+test "the forecast matches the model, whatever the order of the plan's rows" (
+  drawn: Museum,
+  place: Place,
+  as_of: AsOf,
+  intent: Intent,
+  usual: [Lamp; 3],
+  seed: u8,
+) with scenarios {
+  // The first stay's room gets more lamps and all the readings, so that they often overlap.
+  room = drawn.first_stay.room
+  var lamps = intent.lamps + usual.map(lamp => Lamp { ..lamp, room }), rng = random.new(seed)
+  rng.shuffle(edit lamps)
+  samples = drawn.samples.map(sample => Sample { ..sample, room: ReadRoom.of(room) else :west })
+  museum = Museum { ..drawn, place, as_of, samples, intent: Intent { ..intent, lamps } }
+  expected = museum.expected()
+
+  scenarios.run(main.main, autostart: false, () => {
+    write_file("art", museum.artworks_text())
+    write_file("all", museum.readings_text(museum.samples))
+    for rows in [museum.lamps(), museum.lamps().reversed()] {
+      write_file("plan", museum.plan_text(rows))
+      expect run_command("art all {museum.options()}") == expected
+    }
   })
 }
 
