@@ -690,3 +690,86 @@ test "a forecast can begin on the first day that can be written" with scenarios 
     expect outcome.exit_code == 4 and outcome.stdout.contains("  0000-01-01T01:00:00Z\n")
   })
 }
+
+type Quarter = Int where 0 <= it <= 96
+type Weekday = Int where 1 <= it <= 7
+type Lux = Int where 0 <= it <= 60
+
+// A weekday's light between two quarters of an hour.
+data Lamp { weekday: Weekday, from: Quarter, to: Quarter, lux: Lux }
+
+fn Lamp.row(self) -> Text {
+  day = ["Mon", "Tue", "Wed", "Thu", "Fri", "Sat", "Sun"][@weekday - 1]
+  times =
+    [@from, @to].map(quarter => "{(quarter / 4).zero_pad(2)}:{(quarter % 4 * 15).zero_pad(2)}")
+  "hall,{day},{times.join(",")},{@lux}"
+}
+
+// The display lasts for two days around a change of the clocks, if the zone has any.
+test "if the light goes as forecast, a piece is within budget until it's due down, and then over" (
+  pick: u16,
+  year: Year,
+  is_second_change: Bool,
+  drawn: List<Lamp>,
+  share: u8,
+) with scenarios {
+  zone_names = tzdata.names()
+  name = each("America/New_York", "Australia/Lord_Howe", zone_names[Int(pick) % zone_names.size])
+  museum = tzdata.load(name) else panic("it's in the database")
+  var change = time.Date { year, month: 1, day: 1 }.start_of_day()
+  for _ in 0..(if is_second_change { 2 } else { 1 }) {
+    change = museum.next_change(change) else change
+  }
+
+  // Most clocks change early on a Sunday.
+  lamps = drawn.filter(lamp => lamp.from < lamp.to) + [Lamp { weekday: 7, from: 6, to: 11, lux: 9 }]
+  (start, end) = (change - 24h, change + 24h)
+
+  // The sensor reads what's planned each quarter of an hour, and is silent when nothing is.
+  var readings = List<Text>(), lux_quarters = 0
+  for count in 0..2 * 96 {
+    at = start + 15m * count
+    clock = museum.to_local(at)
+    quarter = clock.time.hour * 4 + clock.time.minute / 15
+    lit = lamps.filter(
+      lamp => lamp.weekday == clock.date.weekday() and lamp.from <= quarter < lamp.to
+    )
+    brightest = lit.map(lamp => Int(lamp.lux)).max()
+    if brightest is some(lux) { readings.push("{at},hall,{lux}") }
+    lux_quarters += (brightest else 40)
+  }
+
+  allowed = 1 + lux_quarters * Int(share) / (4 * 300)
+  options = "--max-age 15m --zone {name}"
+  whole: Text = "Print,hall,{start},{end},{allowed},40"
+  rows = lamps.map(lamp => lamp.row())
+  with_example(() => {
+    outcome = run_plan([whole], [], rows.map(row => row[..]), "{options} --as-of {start}")
+    expect outcome.exit_code == 4
+    row = outcome.stdout.lines().last_where(line => line.starts_with("Print ")) else ""
+    due = row.words().last() else ""
+    too_late = (time.parse(due) else panic("it's a timestamp")) + 1s
+
+    log = readings.map(reading => reading[..])
+    for (when, exit_code) in [("{due}", 0), ("{too_late}", 1)] {
+      expect run_rows(["Print,hall,{start},{when},{allowed},40"], log, options).exit_code
+        == exit_code
+      expect run_rows([whole], log, "{options} --as-of {when}").exit_code == exit_code
+    }
+  })
+}
+
+test "a plan never changes what's been charged, or the warnings about it" with scenarios {
+  lux = each(0, 5000)
+  command = "artworks.csv readings.csv --max-age 2h --zone UTC --as-of 2027-01-04T16:00:00Z"
+  var rows = "sensor,days,from,to,lux\n"
+  for sensor in ["east", "west", "vault"] { rows.add("{sensor},Mon-Sun,00:00,24:00,{lux}\n") }
+  with_example(() => {
+    write_file("plan.csv", rows)
+    (charges, some(problems)) =
+      run_command(command).stdout.cut_text("\nWarnings\n") else panic("the example has warnings")
+    planned = run_command("{command} --plan plan.csv").stdout
+    expect planned.starts_with("{charges}\nForecast\n")
+    expect planned.contains("\nWarnings\n{problems}")
+  })
+}
