@@ -1,9 +1,11 @@
 // The lighting that the museum intends, and how much light that comes to in a period.
-import arrays
+part plan_spec
+
 import zone { Zone }
 import ./day_plan { DayPlan, Hours }
+import ./levels { light_in, seconds_in }
 import ./timeline { Coverage }
-import ./units { Instant, Millilux, Period, seconds_per_day }
+import ./units { Instant, Millilux, Period, first_instant, last_instant, seconds_per_day }
 
 // Monday is 0.
 pub type Weekday = Int where 0 <= it <= 6
@@ -18,12 +20,42 @@ pub data Lighting { sensor: Text, days: Days, hours: Hours, brightness: Millilux
 pub type Plan { pub readonly museum: Zone, by_sensor: Map<Text, Calendar> }
 
 // One sensor's days. A date's plan includes that of its weekday.
-type Calendar { weekdays: [DayPlan; 7], dates: Map<Int, DayPlan> }
+type Calendar { weekdays: List<DayPlan>, dates: Map<Int, DayPlan> } where weekdays.size == 7
 
 pub fn Plan.new(rows: [Lighting], take museum: Zone) -> Plan {
+  claim identical(result.museum, old museum)
+
+  // Each second has the light of the sensor's brightest row for what the clock then shows.
+  claim every sensor: Text {
+    every second: Int {
+      clock = clock_at(result.museum, second)
+      is_brightest(
+        result.at(sensor, second),
+        rows,
+        row => row.sensor == sensor and row.covers(clock),
+      )
+    }
+  }
+
   var by_sensor = Map<Text, Calendar>()
-  for sensor, own_rows in rows.group_by(row => row.sensor) {
-    by_sensor[sensor] = Calendar.new(own_rows)
+  groups = rows.group_by(row => row.sensor)
+  for sensor, own_rows in groups {
+    invariant every name, done in by_sensor {
+      every clock: Int {
+        is_brightest(done.at(clock), rows, row => row.sensor == name and row.covers(clock))
+      }
+    }
+
+    invariant every row in rows { by_sensor.has(row.sensor) or _rest.has(row.sensor) }
+
+    calendar = Calendar.new(own_rows)
+    prove every clock: Int {
+      is_brightest(calendar.at(clock), rows, row => row.sensor == sensor and row.covers(clock))
+    } by {
+      own_rows_are_enough(calendar.at(clock), rows, own_rows, sensor, clock)
+    }
+
+    by_sensor[sensor] = calendar
   }
 
   Plan { museum, by_sensor }
@@ -31,12 +63,19 @@ pub fn Plan.new(rows: [Lighting], take museum: Zone) -> Plan {
 
 // Returns how many of the period's seconds have a row for the sensor, and their light.
 pub fn Plan.coverage(self, sensor: Str, period: Period) -> Coverage {
+  claim result.seconds == seconds_in(second => @at(sensor, second), period.from, period.until)
+  claim result.light == light_in(second => @at(sensor, second), period.from, period.until)
+
   var total = Coverage { seconds: 0, light: 0 }
   calendar = @by_sensor.get(sensor) else return total
 
   // Between two changes of the clocks, they show each second once.
   var from = period.from
   while from < period.until {
+    invariant period.from <= from <= period.until
+    invariant total.seconds == seconds_in(second => @at(sensor, second), period.from, from)
+    invariant total.light == light_in(second => @at(sensor, second), period.from, from)
+
     offset = @museum.offset_at(Moment.from_seconds(from)).seconds
     until: Instant = if @museum.next_change(Moment.from_seconds(from)) is some(change) {
       min(change.seconds(), period.until)
@@ -44,6 +83,14 @@ pub fn Plan.coverage(self, sensor: Str, period: Period) -> Coverage {
       period.until
     }
 
+    proof levels.shifted_totals(
+      second => @at(sensor, second),
+      clock => calendar.at(clock),
+      from,
+      until,
+      offset,
+    )
+    proof levels.totals_join(second => @at(sensor, second), period.from, from, until)
     total = total.plus(calendar.coverage(from + offset, until + offset))
     from = until
   }
@@ -52,19 +99,51 @@ pub fn Plan.coverage(self, sensor: Str, period: Period) -> Coverage {
 }
 
 fn Calendar.new(rows: [Lighting]) -> Calendar {
-  var weekdays = arrays.map([0, 1, 2, 3, 4, 5, 6], weekday => weekday_plan(rows, weekday))
+  claim every clock: Int {
+    is_brightest(result.at(clock), rows, row => row.covers(clock))
+  }
+
+  weekdays = List.filled_by(7, weekday => weekday_plan(rows, weekday))
   var dates = Map<Int, DayPlan>()
-  for row in rows {
+  for index, row in rows {
+    invariant every day: Int {
+      every second in 0..seconds_per_day {
+        level_on(weekdays, dates, day, second)
+          == with_dates(weekdays[weekday_at(day)].at(second), rows[..index], day, second)
+      }
+    }
+
     :date(day) = row.days else continue
     dates.get_or_insert(day, weekdays[weekday_of(day)]).brighten(row.hours, row.brightness)
+  }
+
+  prove every clock: Int {
+    is_brightest(level_at(weekdays, dates, clock), rows, row => row.covers(clock))
+  } by {
+    spec day = clock.floor_div(seconds_per_day)
+    spec second = clock.floor_mod(seconds_per_day)
+    prove is_brightest(
+      weekdays[weekday_at(day)].at(second),
+      rows,
+      row => row.is_weekly_at(weekday_at(day), second),
+    )
+    dates_complete_the_week(weekdays[weekday_at(day)].at(second), rows, clock)
   }
 
   Calendar { weekdays, dates }
 }
 
 fn weekday_plan(rows: [Lighting], weekday: Weekday) -> DayPlan {
+  claim every second in 0..seconds_per_day {
+    is_brightest(result.at(second), rows, row => row.is_weekly_at(weekday, second))
+  }
+
   var day = DayPlan.new()
-  for row in rows {
+  for index, row in rows {
+    invariant every second in 0..seconds_per_day {
+      is_brightest(day.at(second), rows[..index], done => done.is_weekly_at(weekday, second))
+    }
+
     :weekly(first, last) = row.days else continue
     if (weekday - first).floor_mod(7) <= (last - first).floor_mod(7) {
       day.brighten(row.hours, row.brightness)
@@ -76,11 +155,27 @@ fn weekday_plan(rows: [Lighting], weekday: Weekday) -> DayPlan {
 
 // These times are what the museum's clock shows, in seconds since it showed the start of 1970.
 fn Calendar.coverage(self, from: Int, until: Int) -> Coverage {
+  proved require from <= until
+  claim result.seconds == seconds_in(clock => @at(clock), from, until)
+  claim result.light == light_in(clock => @at(clock), from, until)
+
   var total = Coverage { seconds: 0, light: 0 }, at = from
   while at < until {
+    invariant from <= at <= until
+    invariant total.seconds == seconds_in(clock => @at(clock), from, at)
+    invariant total.light == light_in(clock => @at(clock), from, at)
+
     day = at.floor_div(seconds_per_day)
     midnight = day * seconds_per_day
     end = min(midnight + seconds_per_day, until)
+    proof levels.shifted_totals(
+      clock => @at(clock),
+      second => @on(day).at(second),
+      at,
+      end,
+      -midnight,
+    )
+    proof levels.totals_join(clock => @at(clock), from, at, end)
     total = total.plus(@on(day).coverage(Hours { from: at - midnight, until: end - midnight }))
     at = end
   }

@@ -5,9 +5,10 @@ pub const seconds_per_day = 24 * seconds_per_hour
 
 // Seconds since the start of 1970 in UTC, from the start of the year 0 to the end of 9999. There's
 // a day to spare at each end, since those years begin and end at other times in other zones.
-pub type Instant = Int where first_instant <= it <= 253_402_300_800 + seconds_per_day
+pub type Instant = Int where first_instant <= it <= last_instant
 
 pub const first_instant = -62_167_219_200 - seconds_per_day
+pub const last_instant = 253_402_300_800 + seconds_per_day
 
 // How many seconds a reading may hold.
 pub type MaxAge = Int where it >= 1
