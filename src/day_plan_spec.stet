@@ -4,13 +4,19 @@ part of day_plan
 pub spec fn Hours.has(self, second: Int) -> Bool { @from <= second < @until }
 
 // The light that's planned for a second of the day, if any is.
-pub spec fn DayPlan.at(self, second: Int) -> Int? { level_in(@spans, second) }
+pub spec fn DayPlan.at(self, second: Int) -> Int? {
+  claim (result else 0) >= 0
+
+  level_in(@spans, second)
+}
 
 pub spec fn brighter(planned: Int?, brightness: Int) -> Int {
   if planned is some(other) and other > brightness { other } else { brightness }
 }
 
 spec fn level_in(spans: [Span], second: Int) -> Int? {
+  claim (result else 0) >= 0
+
   last = spans.last() else return none
   if last.hours.has(second) { last.brightness } else { level_in(spans[..spans.size - 1], second) }
 }
