@@ -99,3 +99,51 @@ pub proof fn order_and_repeats_are_ignored(
     )
   }
 }
+
+pub spec fn Display.charge_at(self, sensors: Sensors, max_age: Int, second: Int) -> Int {
+  timeline.brightness_at(readings_of(sensors, @sensor), second, max_age) else @worst_case
+}
+
+// What the seconds on display before `cutoff` are charged.
+pub spec fn Display.charge_before(self, sensors: Sensors, max_age: Int, cutoff: Int) -> Int {
+  range_list(@period.from, min(@period.until, cutoff))
+    .sum(second => @charge_at(sensors, max_age, second))
+}
+
+pub proof fn cutoff_charges_the_seconds_before_it(
+  artwork: Artwork,
+  sensors: Sensors,
+  max_age: MaxAge,
+  cutoff: Instant,
+) {
+  claim artwork.as_of(cutoff).charge(sensors, max_age)
+    == artwork.displays.sum(display => display.charge_before(sensors, max_age, cutoff))
+
+  spec cut = artwork.as_of(cutoff).displays
+  prove every index in 0..cut.size {
+    cut[index].measured_light(sensors, max_age)
+        + cut[index].worst_case * cut[index].missing_seconds(sensors, max_age)
+      == artwork.displays[index].charge_before(sensors, max_age, cutoff)
+  } by {
+    seconds_add_up(
+      artwork.displays[index],
+      sensors,
+      max_age,
+      cut[index].period.from,
+      cut[index].period.until,
+    )
+  }
+}
+
+proof fn seconds_add_up(display: Display, sensors: Sensors, max_age: Int, from: Int, until: Int) {
+  spec readings = readings_of(sensors, display.sensor)
+
+  decreases until - from
+
+  claim range_list(from, until).sum(second => display.charge_at(sensors, max_age, second))
+    == timeline.measured_light(readings, from, until, max_age)
+      + display.worst_case * range_list(from, until)
+        .count(second => timeline.brightness_at(readings, second, max_age) is none)
+
+  if from < until { seconds_add_up(display, sensors, max_age, from, until - 1) }
+}

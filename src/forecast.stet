@@ -1,10 +1,10 @@
 // What the display time that's still to come will cost, if the light goes as planned.
 part forecast_spec
 
-import ./budget { Artwork, Display }
+import ./budget { Artwork, Display, Sensors }
 import ./levels { light_in, seconds_in }
 import ./plan { Plan }
-import ./units { Instant, MilliluxSeconds, Period, last_instant }
+import ./units { Instant, MaxAge, MilliluxSeconds, Period, last_instant }
 
 // The time in `by` is the start of the first second that puts the piece above its budget.
 pub type TakeDown = already_over | by(Instant) | no_need

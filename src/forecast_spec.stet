@@ -56,3 +56,85 @@ pub proof fn light_is_never_negative(artwork: Artwork, plan: Plan, from: Int, un
     prove every second: Int { cost_at(display, plan, second) >= 0 }
   }
 }
+
+// From `cutoff` on, each second of the display is charged just what the forecast said.
+spec fn goes_as_forecast(
+  display: Display,
+  sensors: Sensors,
+  max_age: Int,
+  cutoff: Int,
+  plan: Plan,
+) -> Bool {
+  every second in max(display.period.from, cutoff)..display.period.until {
+    display.charge_at(sensors, max_age, second) == cost_at(display, plan, second)
+  }
+}
+
+// If the light goes as forecast, a later report finds the piece within its budget if it came down
+// on time, and over if it stayed up one second longer.
+pub proof fn coming_down_on_time_is_just_enough(
+  artwork: Artwork,
+  sensors: Sensors,
+  max_age: MaxAge,
+  cutoff: Instant,
+  plan: Plan,
+  remaining: MilliluxSeconds,
+  due: Instant,
+) {
+  require remaining == artwork.budget - artwork.as_of(cutoff).charge(sensors, max_age)
+  require Forecast.of(artwork, remaining, cutoff, plan).take_down == :by(due)
+  require every display in artwork.displays {
+    goes_as_forecast(display, sensors, max_age, cutoff, plan)
+  }
+
+  claim artwork.as_of(due).charge(sensors, max_age) <= artwork.budget
+  claim artwork.as_of(due + 1).charge(sensors, max_age) > artwork.budget
+
+  forecast_becomes_the_charge(artwork, sensors, max_age, cutoff, plan, due)
+  forecast_becomes_the_charge(artwork, sensors, max_age, cutoff, plan, due + 1)
+}
+
+proof fn forecast_becomes_the_charge(
+  artwork: Artwork,
+  sensors: Sensors,
+  max_age: MaxAge,
+  cutoff: Instant,
+  plan: Plan,
+  later: Instant,
+) {
+  require cutoff <= later
+  require every display in artwork.displays {
+    goes_as_forecast(display, sensors, max_age, cutoff, plan)
+  }
+
+  claim artwork.as_of(later).charge(sensors, max_age)
+    == artwork.as_of(cutoff).charge(sensors, max_age) + light_between(artwork, plan, cutoff, later)
+
+  budget.cutoff_charges_the_seconds_before_it(artwork, sensors, max_age, cutoff)
+  budget.cutoff_charges_the_seconds_before_it(artwork, sensors, max_age, later)
+  prove every display in artwork.displays {
+    display.charge_before(sensors, max_age, later)
+      == display.charge_before(sensors, max_age, cutoff)
+        + cost_between(display, plan, cutoff, later)
+  } by {
+    display_is_charged_as_forecast(display, sensors, max_age, cutoff, plan, later)
+  }
+}
+
+proof fn display_is_charged_as_forecast(
+  display: Display,
+  sensors: Sensors,
+  max_age: Int,
+  cutoff: Int,
+  plan: Plan,
+  later: Int,
+) {
+  require cutoff <= later, goes_as_forecast(display, sensors, max_age, cutoff, plan)
+  decreases later - cutoff
+  claim display.charge_before(sensors, max_age, later)
+    == display.charge_before(sensors, max_age, cutoff) + cost_between(display, plan, cutoff, later)
+
+  if cutoff < later {
+    display_is_charged_as_forecast(display, sensors, max_age, cutoff, plan, later - 1)
+  }
+}
