@@ -166,17 +166,12 @@ fn Calendar.coverage(self, from: Int, until: Int) -> Coverage {
     invariant total.light == light_in(clock => @at(clock), from, at)
 
     day = at.floor_div(seconds_per_day)
+    today = @on(day)
     midnight = day * seconds_per_day
     end = min(midnight + seconds_per_day, until)
-    proof levels.shifted_totals(
-      clock => @at(clock),
-      second => @on(day).at(second),
-      at,
-      end,
-      -midnight,
-    )
+    proof levels.shifted_totals(clock => @at(clock), second => today.at(second), at, end, -midnight)
     proof levels.totals_join(clock => @at(clock), from, at, end)
-    total = total.plus(@on(day).coverage(Hours { from: at - midnight, until: end - midnight }))
+    total = total.plus(today.coverage(Hours { from: at - midnight, until: end - midnight }))
     at = end
   }
 
