@@ -16,7 +16,7 @@ import ./plan_warnings
 import ./readings_file { ReadingLog }
 import ./report
 import ./sheet
-import ./units { Instant, MaxAge }
+import ./units { Instant, MaxAge, last_instant }
 import ./warnings
 
 // Totals the light on each artwork against its budget, and charges missing time at the worst case.
@@ -91,13 +91,33 @@ fn run(options: Options) -> Outcome {
   }
 
   claim if succeeds {
-    any judge returned judged { result.is_any_over_budget == judged.is_any_over_budget }
+    any judge returned judged {
+      result.is_any_over_budget == judged.is_any_over_budget
+        and result.ends_any_over_budget == judged.ends_any_over_budget
+    }
   }
 
   // Every piece in the file is judged, with the user's age limit, and cut off only by --as-of.
   claim before judge(judged, _, max_age, _, _) {
     max_age == options.max_age.seconds()
       and any artworks_file.parse returned parsed { judged == counted(parsed, options) }
+  }
+
+  // With a plan, every piece is forecast from just where its count ended.
+  claim before judge(judged, _, _, _, given) {
+    if given is some(ahead) {
+      options.plan is not none
+        and judged == ahead.artworks.map(artwork => artwork.as_of(ahead.cutoff))
+        and any artworks_file.parse returned parsed { ahead.artworks == parsed }
+    } else {
+      options.plan is none
+    }
+  }
+
+  // The plan has all the rows of its file, and goes by the user's zone.
+  claim before Plan.new(given, used_zone) {
+    identical(some(used_zone), options.museum_zone())
+      and any plan_file.parse returned parsed { given == parsed }
   }
 
   // Dates are read in the zone that the user named, and in no other.
@@ -143,14 +163,34 @@ fn judge(
   unit: report.Unit,
   outlook: Outlook?,
 ) -> Outcome uses nothing {
+  proved require if outlook is some(ahead) { ahead.artworks.size == artworks.size }
+
+  // A plan never changes what's been charged.
+  claim before report.render(shown, _) {
+    shown == artworks.map(artwork => artwork.assess(sensors, max_age))
+  }
+
   claim result.is_any_over_budget
     == any artwork in artworks { artwork.charge(sensors, max_age) > artwork.budget }
+
+  claim result.ends_any_over_budget
+    == (outlook is some(ahead) and any index in 0..artworks.size {
+      to_come =
+        forecast.light_between(ahead.artworks[index], ahead.plan, ahead.cutoff, last_instant)
+      artworks[index].charge(sensors, max_age) + to_come > artworks[index].budget
+    })
 
   assessments = artworks.map(artwork => artwork.assess(sensors, max_age))
   var problems = artworks.flat_map(artwork => warnings.find(artwork, sensors, max_age))
   var text = report.render(assessments, unit), forecasts = List<Forecast>()
   if outlook is some(ahead) {
     for index, artwork in ahead.artworks {
+      invariant forecasts.size == index and every done in 0..index {
+        to_come =
+          forecast.light_between(ahead.artworks[done], ahead.plan, ahead.cutoff, last_instant)
+        forecasts[done].remaining_at_end == assessments[done].remaining() - to_come
+      }
+
       forecasts.push(Forecast.of(artwork, assessments[index].remaining(), ahead.cutoff, ahead.plan))
     }
 

@@ -3,7 +3,7 @@ import time
 import ./budget { Artwork }
 import ./day_plan { Hours, TimeOfDay }
 import ./plan { Days, Lighting, Weekday }
-import ./sheet { Sheet }
+import ./sheet { Row, Sheet, rows_of }
 
 const weekday_names: [Str; 7] = ["Mon", "Tue", "Wed", "Thu", "Fri", "Sat", "Sun"]
 
@@ -11,9 +11,21 @@ const days_form = "a day from Mon to Sun, a range such as Fri-Mon, or a date"
 const time_form = "a time from 00:00 to 24:00, written as HH:MM"
 
 pub fn parse(text: Str, artworks: [Artwork]) -> List<Lighting> {
+  // No row is skipped, and each keeps its own cells.
+  claim if succeeds {
+    result.size == rows_of(text).size
+      and every index, row in rows_of(text) { describes(row, result[index]) }
+  }
+
   sensors = Set.of(artworks.flat_map(artwork => artwork.displays.map(display => display.sensor)))
   var rows = Sheet.new(text, ["sensor", "days", "from", "to", "lux"]), lighting = List<Lighting>()
+  spec var done = List<Row>()
   while rows.next() {
+    invariant rows_of(text) == done + rows.rows_left()
+    invariant lighting.size == done.size
+      and every index, row in done { describes(row, lighting[index]) }
+
+    spec done = done + [rows.row()]
     sensor = rows.name("sensor")
     if not sensors.has(sensor) { fail rows.invalid("no artwork has the sensor \"{sensor}\"") }
     lighting.push(parse_lighting(rows))
@@ -22,7 +34,17 @@ pub fn parse(text: Str, artworks: [Artwork]) -> List<Lighting> {
   lighting
 }
 
+spec fn describes(row: Row, lighting: Lighting) -> Bool {
+  row.text("sensor") == lighting.sensor
+    and parse_days(row.text("days")) == lighting.days
+    and parse_time(row.text("from")) == lighting.hours.from
+    and parse_time(row.text("to")) == lighting.hours.until
+    and row.thousandths("lux") == lighting.brightness
+}
+
 fn parse_lighting(row: Sheet) -> Lighting {
+  claim if succeeds { describes(row.row(), result) }
+
   days = parse_days(row.cell("days")) else fail row.expected("days", days_form)
   from = parse_time(row.cell("from")) else fail row.expected("from", time_form)
   until = parse_time(row.cell("to")) else fail row.expected("to", time_form)
