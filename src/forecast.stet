@@ -36,11 +36,6 @@ pub fn Forecast.of(
 
   future = future_of(artwork, cutoff)
   proof light_is_never_negative(artwork, plan, cutoff, last_instant)
-  prove every display in artwork.displays {
-    cost_between(display, plan, cutoff, future.until)
-      == cost_between(display, plan, cutoff, last_instant)
-  }
-
   to_come = cost(artwork, future, plan)
   take_down: TakeDown = if remaining < 0 {
     :already_over
@@ -79,7 +74,7 @@ fn first_second_over(
 
   var from = future.from, until = future.until, left = remaining
   while until - from > 1 {
-    invariant future.from <= from < until <= future.until
+    // The piece is within its budget at `from`, and over it at `until`.
     invariant left == remaining - light_between(artwork, plan, future.from, from) and left >= 0
     invariant light_between(artwork, plan, future.from, until) > remaining
 

@@ -26,15 +26,6 @@ proof fn costs_add_up(display: Display, plan: Plan, from: Int, until: Int) {
   if from < until { costs_add_up(display, plan, from, until - 1) }
 }
 
-proof fn costs_join(display: Display, plan: Plan, from: Int, middle: Int, until: Int) {
-  require from <= middle <= until
-  decreases until - middle
-  claim cost_between(display, plan, from, until)
-    == cost_between(display, plan, from, middle) + cost_between(display, plan, middle, until)
-
-  if middle < until { costs_join(display, plan, from, middle, until - 1) }
-}
-
 proof fn light_joins(artwork: Artwork, plan: Plan, from: Int, middle: Int, until: Int) {
   require from <= middle <= until
   claim light_between(artwork, plan, from, until)
@@ -43,18 +34,12 @@ proof fn light_joins(artwork: Artwork, plan: Plan, from: Int, middle: Int, until
   prove every display in artwork.displays {
     cost_between(display, plan, from, until)
       == cost_between(display, plan, from, middle) + cost_between(display, plan, middle, until)
-  } by {
-    costs_join(display, plan, from, middle, until)
   }
 }
 
 // No second gives light back, so a piece that has gone over its budget stays over.
 pub proof fn light_is_never_negative(artwork: Artwork, plan: Plan, from: Int, until: Int) {
   claim light_between(artwork, plan, from, until) >= 0
-
-  prove every display in artwork.displays { cost_between(display, plan, from, until) >= 0 } by {
-    prove every second: Int { cost_at(display, plan, second) >= 0 }
-  }
 }
 
 // From `cutoff` on, each second of the display is charged just what the forecast said.

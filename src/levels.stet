@@ -15,8 +15,6 @@ pub proof fn totals_join(level: fn(Int) -> Int?, from: Int, middle: Int, until: 
     == seconds_in(level, from, middle) + seconds_in(level, middle, until)
   claim light_in(level, from, until)
     == light_in(level, from, middle) + light_in(level, middle, until)
-
-  range_list_join(from, middle, until)
 }
 
 pub proof fn steady_totals(level: fn(Int) -> Int?, from: Int, until: Int, brightness: Int?) {

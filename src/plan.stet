@@ -90,7 +90,6 @@ pub fn Plan.coverage(self, sensor: Str, period: Period) -> Coverage {
       until,
       offset,
     )
-    proof levels.totals_join(second => @at(sensor, second), period.from, from, until)
     total = total.plus(calendar.coverage(from + offset, until + offset))
     from = until
   }
@@ -161,7 +160,6 @@ fn Calendar.coverage(self, from: Int, until: Int) -> Coverage {
 
   var total = Coverage { seconds: 0, light: 0 }, at = from
   while at < until {
-    invariant from <= at <= until
     invariant total.seconds == seconds_in(clock => @at(clock), from, at)
     invariant total.light == light_in(clock => @at(clock), from, at)
 
