@@ -88,6 +88,7 @@ fn run(options: Options) -> Outcome {
     artworks_file.parse returned _
       and ReadingLog.add_file.calls.size == options.readings.size
       and not ReadingLog.add_file failed _
+      and (options.plan is none or plan_file.parse returned _)
   }
 
   claim if succeeds {
@@ -108,7 +109,8 @@ fn run(options: Options) -> Outcome {
     if given is some(ahead) {
       options.plan is not none
         and judged == ahead.artworks.map(artwork => artwork.as_of(ahead.cutoff))
-        and any artworks_file.parse returned parsed { ahead.artworks == parsed }
+        and (any artworks_file.parse returned parsed { ahead.artworks == parsed })
+        and any Plan.new returned made { identical(ahead.plan, made) }
     } else {
       options.plan is none
     }
