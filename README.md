@@ -2,7 +2,8 @@
 
 Totals the light that falls on museum artworks against their exposure budgets. A sensor reading
 holds until the next one, or until an age limit passes. Any display time that's left is missing,
-and is charged at the artwork's worst-case brightness.
+and is charged at the artwork's worst-case brightness. Given a lighting plan, it also forecasts when
+each piece has to come down.
 
 Build it with `stet build`, which writes tmp/main, and try the example:
 
@@ -26,14 +27,41 @@ Build it with `stet build`, which writes tmp/main, and try the example:
 | `--max-age TIME` | Required. How long a reading may hold, such as `90s`, `15m` or `2h`. |
 | `--zone NAME` | The museum's time zone, as the IANA database names it, such as `America/Los_Angeles` or `UTC`. Without it, a plain date in the artworks or in `--as-of` is refused. |
 | `--as-of WHEN` | Counts display time only up to a timestamp, or to the end of a date. Without it, the rest of a display that's still running is charged as missing. |
+| `--plan FILE` | Forecasts the display time that `--as-of` leaves out, from the lighting that you intend. It needs `--as-of` and `--zone`. |
 | `--exact` | Prints whole millilux-seconds. Without it, exposure is rounded up and the remainder down, so a row may not add up in its last digit. |
 
-It exits with 0 if every piece is within its budget, 1 if any is over, 2 for bad input, and 3 if the
-report couldn't be written. A piece that has used exactly its budget isn't over. Warnings give times
-in UTC.
+It exits with 1 if any piece is over its budget, else with 4 if the plan will put one over, and else
+with 0. It exits with 2 for bad input, and 3 if the report couldn't be written. A piece that has used
+exactly its budget isn't over. Warnings give times in UTC.
 
 The zones' rules are built into the program. If a country changes its own, build it again with a Stet
 that has the new ones.
+
+## The forecast
+Add `--as-of 2027-01-04T10:00:00Z --plan example/plan.csv` to the example, and the report ends with:
+
+    Forecast
+
+    Artwork              To come  Remaining at end  Take down by
+    Harbor watercolor    210.000           750.000  no need
+    Silk robe          1,050.000           -80.000  2027-01-04T16:28:00Z
+    City map             300.000           700.000  no need
+
+    Over budget by the end: 1 of 3
+
+    Warnings
+    - City map: sensor vault has no readings at all
+    - Harbor watercolor: sensor east measured 10.000 more than planned in the last 7 days
+    - City map: sensor vault has no plan for 6h; the worst case was used
+
+Each second to come costs the plan's light for that display's sensor, or the display's worst case if
+no row covers it. Readings play no part. "Take down by" is the start of the first second that puts the
+piece above its budget, at the museum's offset, and can be pasted into `to` or `--as-of`. It's
+`already over` for a piece that's over now, which the count includes.
+
+The last two warnings are only for a sensor under which the piece has display time to come. One gives
+the piece's time that no row covers. The other compares the measured and planned totals for the seconds
+that have both, in the 168 hours before `--as-of`, whether or not anything was on display.
 
 ## The files
 They're CSV in UTF-8, with a header. Columns may come in any order, and others are ignored, though
@@ -51,6 +79,13 @@ a reading may be 0.
 **Readings** has the columns `time,sensor,lux`. Give as many files as you like, in any order. If a
 sensor has different readings for the same second, the brightest is used.
 
+**The plan** has the columns `sensor,days,from,to,lux`. The sensor has to be one that an artwork names.
+`days` is one of `Mon Tue Wed Thu Fri Sat Sun`, a range of them, which may wrap (`Fri-Mon`), or one
+date. `from` and `to` are `HH:MM`, and `to` has to be later, up to `24:00`. A row covers each second in
+which the museum's clock shows one of its days, at or after `from` and before `to`. So an hour that the
+clocks repeat counts twice, and a skipped one never. Where rows overlap, the brightest counts. For dark
+hours, give a row with a `lux` of 0.
+
 **Names** have to be spelled the same way each time. Two artworks, or two sensors in any of the
 readings, are refused if their names differ only in any mix of letter case, straight or curly
 apostrophes and quotation marks, invisible characters, the kind or number of spaces between words, and
@@ -65,15 +100,17 @@ in all the readings is charged at the worst case, with a warning.
   gets no others.
 - Each row of artworks becomes one display of the piece that it names, with that row's own sensor,
   times and worst case. A piece is listed once, with the budget that all of its rows give.
+- Each row of the plan reaches the forecast, with its own sensor, days, times and light.
 - A date in the years 1 to 9997 begins when the calendar in the `--zone` first reaches it, and ends
   when that first passes it. With no `--zone`, no date is accepted.
 
 These proofs take rows and cells as Stet's CSV library defines them, and dates and zones as its time
-libraries do. What amount or timestamp a cell stands for is only tested, and so are finding the zone
-by its name, dates in other years, that `from` takes a day's start and `to` its end, and that a good
-file is accepted. It's also only tested that a file is refused if it's cut off within a line, if stray
-quotes join its rows, or if two names are too close. A file that has lost whole lines from its end
-can't be told from a shorter one.
+libraries do. What amount, timestamp, days or time of day a cell stands for is only tested, and so are
+finding the zone by its name, dates in other years, that `from` takes a day's start and `to` its end,
+and that a good file is accepted. It's also only tested that a file is refused if it's cut off within
+a line, if stray quotes join its rows, if two names are too close, or if a plan has an unknown sensor
+or a row that ends when it begins. A file that has lost whole lines from its end can't be told from a
+shorter one.
 
 **Proved, for all readings and displays:**
 - The totals are just what you'd get by looking at each second on display. It's charged at the
@@ -93,21 +130,35 @@ can't be told from a shorter one.
 - The search for warnings looks at just the readings that hold during a display, and others from the
   same seconds. It finds every conflict among them and no other, and the brightest reading that's
   above its display's worst case.
-- Once the report is written, the exit code is 1 if any piece is over budget, and otherwise 0. If it
-  can't be written, the code is 3. If any file is refused, it's 2, and no report is printed.
+- Once the report is written, the exit code is 1 if any piece is over budget, else 4 if the forecast
+  puts one over, and otherwise 0. If it can't be written, the code is 3. If any file is refused, it's
+  2, and no report is printed.
+
+**Proved, for all plans:**
+- The light to come is just what you'd get by looking at each display second from `--as-of` on. It
+  costs the sensor's brightest row for what the museum's clock then shows, and otherwise the worst case.
+  So the order of the rows can't matter.
+- "Take down by" is the first second that puts the piece above its budget. It's `already over` just
+  when the piece is over now, and `no need` just when it ends within its budget.
+- If each second to come is later charged what was forecast, a count that ends at that time finds the
+  piece within its budget, and one that ends a second later finds it over.
+- A plan never changes what's been charged, or which pieces are over budget now.
 
 These proofs stop at the numbers. **Only tested** are reading the options, opening the right files
 and passing on all of their readings, giving the search for warnings each sensor's displays, the
-warning of a silent sensor, the order of the pieces, and all the printed text.
+warning of a silent sensor, the plan's two warnings, the order of the pieces, and all the printed text,
+which includes laying out each piece's forecast and writing its time with an offset.
 
 One test compares every byte of the report, and the exit code, with a slow model. It generates up to
-three pieces that move between sensors, dates and zones, `--as-of`, exact and rounded figures, and
-readings that are shuffled, repeated and split between files. Another draws zones from the whole
-database, and checks the seconds that are charged on days around a change of the clocks.
+three pieces that move between sensors, dates and zones, `--as-of`, plans, exact and rounded figures,
+and readings that are shuffled, repeated and split between files. Two others draw zones from the whole
+database, and days around a change of the clocks. One checks the seconds that are charged, and the
+other pastes "Take down by" into `to` and `--as-of`, with readings that follow the plan.
 
 **Checked at run time:** totals have 128 bits, and an overflow would stop the program. A test shows
 that the greatest brightness fits for all of the years 0 to 9999. That no input crashes the program
 isn't proved, but is tested on damaged files.
 
 A year of readings, one a minute from four sensors, takes under a second and about 90 MB for a few
-artworks, and about 7 seconds for 1,000 that are shown all year.
+artworks, and about 7 seconds for 1,000 that are shown all year. A forecast takes about 0.2 seconds
+for 1,000 pieces that are shown for ten years, and 0.1 for each piece that's shown until 9999.

@@ -1,5 +1,5 @@
 #!/bin/sh
-# Runs the built program on long forecasts. Each is given a minute, and should need about a second.
+# Runs the built program on long forecasts. Each is given a minute, and needs a second or two.
 set -eu
 
 # Forecasts from the end of 2026 in New York, where some piece has to go over its budget.
