@@ -1,9 +1,12 @@
 # Notes
 
 ## Open questions about the spec
-- **Should a timestamp in the last hours of 9999 be accepted?** West of Greenwich, a "Take down by"
-  such as `9999-12-31T22:00:00-05:00` is in the year 10000 in UTC. It's printed, but `to` and `--as-of`
-  refuse it, as they always have, since nothing may change without `--plan`.
+- **Should a reading from the hour that the clocks repeat be accepted with no offset?** In New York,
+  `2027-11-07 01:30:00` comes twice, and the row doesn't say which is meant. For now it's refused, so
+  that hour's rows still need an offset, once a year. Taking either time, or both, could make a dark
+  reading hold when it wasn't taken (rules 2 and 3), the order of the rows mustn't matter (rule 4), and
+  leaving the row out would skip it (rule 7). To accept it, the owner would have to relax one of those,
+  such as by charging the whole stretch at its brightest reading or the worst case, whichever is more.
 
 ## Rules that must always hold
 1. Every second on display is charged exactly once, as measured or as missing.
@@ -19,12 +22,14 @@
    name is retyped in another case, with other apostrophes or quotation marks, or with differences
    that can't be seen.
 9. A display that's given in dates is charged for every second of those days at the museum, and for
-   no other. The zone is never guessed, or taken from the machine.
+   no other. The zone is never guessed, and the machine's own never affects the answer.
 10. Missing time never costs nothing, so a worst case of 0 is refused.
 11. If the light goes as forecast, a piece that comes down at its "Take down by" time is within
     budget, and one second later it's over.
 12. A plan never changes what's been charged. Missing time still costs the worst case, even in hours
     that the plan calls dark.
+13. A reading's time with no zone is the one second at which the museum's clock shows it. If the clock
+    shows it twice or never, it's refused. A time with a `Z` or an offset keeps it, whatever `--zone` says.
 
 ## Other rules that a user would notice
 - Names of artworks and sensors have to match exactly, apart from spaces around them. Column names
@@ -46,6 +51,9 @@
   two stray quotes make of the rows between them, so the file is refused.
 - Extra zeros and exponents do no harm, so `1.5000`, `1.5e3` and `10:00:00.000Z`
   are accepted. A leap second, at the end of June or December, counts as the second after it.
+- A time with no zone is refused even if its sensor is unused or nothing was on display, when the clock
+  shows it twice or never. Its leap second is when UTC has one, so in New York it's `18:59:60`.
+- A time that falls outside the years 0 to 9999 in UTC is refused, whether or not it has a zone.
 - A zone's name has to match in its case too. Old names such as `US/Eastern` work, and an unknown one
   is refused even if no date needs it.
 - Where clocks went back across midnight, as in Newfoundland until 2010, the repeated time belongs to
