@@ -74,8 +74,6 @@
 - A row for a date doesn't replace the weekly rows, so it can brighten that day but never dim it. A
   planned light above the worst case is forecast in full.
 - A plan goes by the day that the clock shows, even where clocks went back across midnight.
-- If "Take down by" is the very start of a display, the piece can't go up. Remove that row, since a
-  `to` that equals its `from` is refused.
 - "Take down by" is in UTC if the museum's time can't be written as a timestamp: its offset has
   seconds, as Liberia's did until 1972, or its year isn't from 0 to 9999.
 - A plan's two warnings come together for each piece and sensor, with the one for unplanned time first.

@@ -56,8 +56,11 @@ Add `--as-of 2027-01-04T10:00:00Z --plan example/plan.csv` to the example, and t
 
 Each second to come costs the plan's light for that display's sensor, or the display's worst case if
 no row covers it. Readings play no part. "Take down by" is the start of the first second that puts the
-piece above its budget, at the museum's offset, and can be pasted into `to` or `--as-of`. It's
-`already over` for a piece that's over now, which the count includes.
+piece above its budget, at the museum's offset. It's `already over` for a piece that's over now, which
+the count includes. The time can be pasted into `to` or `--as-of`, with two limits:
+- If it's the very start of a display, remove that row instead, since a `to` that equals its `from` is
+  refused.
+- If it falls in the year 10000 in UTC, as the last hours of 9999 do west of Greenwich, both refuse it.
 
 The last two warnings are only for a sensor under which the piece has display time to come. One gives
 the piece's time that no row covers. The other compares the measured and planned totals for the seconds
