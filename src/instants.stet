@@ -1,6 +1,6 @@
 // Reads and writes times.
 import time
-import zone { Zone }
+import zone { LocalTime, Zone }
 import ./units { Instant }
 
 pub const timestamp_form = "a time in whole seconds with a zone, such as 2027-03-01T09:30:00Z"
@@ -15,6 +15,52 @@ pub fn parse_timestamp(text: Str) -> Instant? {
 fn has_fraction(timestamp: Str) -> Bool {
   (_, some(rest)) = timestamp.cut('.') else return false
   rest.get(rest.skip(0, "0")) is some(byte) and byte.is_digit()
+}
+
+// Why a reading's time doesn't stand for one second. `repeated` has the two that it might be.
+pub type BadTime = malformed | needs_zone | skipped | repeated(first: Text, second: Text)
+
+// A timestamp whose zone is left off is a time on the museum's clock.
+pub fn parse_reading_time(text: Str, museum_zone: Zone?) -> Instant {
+  if parse_timestamp(text) is some(at) { return at }
+  clock = parse_clock_time(text) else fail BadTime.malformed
+  museum = museum_zone else fail BadTime.needs_zone
+  match museum.to_moment(clock.shown) {
+    :unique(moment) => clock.instant_at(moment) else fail BadTime.malformed
+    :skipped(..) => fail BadTime.skipped
+
+    // A guess could make a dark reading hold during an hour in which it wasn't taken.
+    :ambiguous(first, second) =>
+      fail BadTime.repeated(format_in(museum, first.seconds()), format_in(museum, second.seconds()))
+  }
+}
+
+// No LocalTime is a leap second, so for one of those, `shown` is the second before it.
+data ClockTime { shown: LocalTime, is_leap: Bool }
+
+// Reads the text as if it were in UTC, so that it has just the forms that a timestamp has.
+fn parse_clock_time(text: Str) -> ClockTime? {
+  is_leap = text.slice(16, 19) == ":60"
+  in_utc = if is_leap { "{text[..16]}:59{text[19..]}Z" } else { "{text}Z" }
+  moment = Moment.from_seconds(try parse_timestamp(in_utc))
+  ClockTime {
+    shown: LocalTime { date: time.date(moment), time: time.time_of_day(moment) },
+    is_leap,
+  }
+}
+
+// Takes the moment at which the clock showed `shown`. Like a timestamp, the time has to be in the
+// years 0 to 9999 in UTC, and a leap second has to end June or December there.
+fn ClockTime.instant_at(self, moment: Moment) -> Instant? {
+  at = if @is_leap { moment + 1s } else { moment }
+  if not time.min_millis <= at.ms() <= time.max_millis { return none }
+  if @is_leap and not begins_half_year(at) { return none }
+  at.seconds()
+}
+
+fn begins_half_year(at: Moment) -> Bool {
+  date = time.date(at)
+  date.month is 1 | 7 and date.day == 1 and at == date.start_of_day()
 }
 
 pub type DayEdge = start | end

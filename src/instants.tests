@@ -81,3 +81,57 @@ test "a time that's written in any zone reads back as the same second" (at: UtcS
   museum = zone_named(names[Int(pick) % names.size])
   expect parse_date_or_timestamp(format_in(museum, at), :end, museum) == at
 }
+
+test "a time with no zone is on the museum's clock" {
+  (name, clock, utc) = each(
+    ("America/New_York", "2024-01-15 10:00:00", "2024-01-15T15:00:00Z"),
+    ("America/New_York", "2024-07-15T10:00:00", "2024-07-15T14:00:00Z"),
+    ("Asia/Kathmandu", "2024-01-01t00:00:00.000", "2023-12-31T18:15:00Z"),
+    ("Africa/Monrovia", "1971-01-01 00:00:00", "1971-01-01T00:44:30Z"),
+    ("America/New_York", "2016-12-31 18:59:60", "2017-01-01T00:00:00Z"),
+    ("Asia/Tokyo", "2015-07-01 08:59:60.0", "2015-07-01T00:00:00Z"),
+    ("Etc/GMT-5", "0000-01-01 05:00:00", "0000-01-01T00:00:00Z"),
+    ("America/New_York", "9999-12-31 18:59:59", "9999-12-31T23:59:59Z"),
+  )
+  expect format(parse_reading_time(clock, zone_named(name))) == utc
+  expect parse_reading_time(clock, none) fails :needs_zone
+}
+
+test "a time with no zone is refused wherever a timestamp would be" {
+  (name, clock) = each(
+    ("UTC", "2024-01-15"),
+    ("UTC", "10:00"),
+    ("UTC", "10:00:00.5"),
+    ("UTC", "2024-01-15 10:00"),
+    ("UTC", "2024-01-15 10:00:00.5"),
+    ("UTC", "2024-01-15 10:00:00.0000000001"),
+    ("UTC", "2024-01-15 24:00:00"),
+    ("UTC", "2024-02-30 10:00:00"),
+    ("UTC", "2024-01-15 10:00:00+01:"),
+    ("UTC", "2024-01-15 10:00:00 EST"),
+    ("UTC", "2024-01-15 10:00:6é"),
+    ("UTC", "2016-12-31 23:59:60.5"),
+    ("UTC", "2016-12-31 23:59:600"),
+    ("UTC", "2016-03-31 23:59:60"),
+    ("UTC", "2017-01-01 23:59:60"),
+    ("UTC", "9999-12-31 23:59:60"),
+    ("America/New_York", "2016-12-31 23:59:60"),
+    ("America/New_York", "9999-12-31 19:00:00"),
+    ("Etc/GMT-5", "0000-01-01 04:59:59"),
+  )
+  expect parse_reading_time(clock, zone_named(name)) fails :malformed
+}
+
+test "just the times that the clocks skip or repeat need an offset" {
+  museum = zone_named("America/New_York")
+  expect format(parse_reading_time("2024-03-10 01:59:59", museum)) == "2024-03-10T06:59:59Z"
+  expect parse_reading_time("2024-03-10 {each("02:00:00", "02:59:59")}", museum) fails :skipped
+  expect format(parse_reading_time("2024-03-10 03:00:00", museum)) == "2024-03-10T07:00:00Z"
+
+  expect format(parse_reading_time("2024-11-03 00:59:59", museum)) == "2024-11-03T04:59:59Z"
+  expect parse_reading_time("2024-11-03 {each("01:00:00", "01:59:59")}", museum) fails :repeated(..)
+  expect format(parse_reading_time("2024-11-03 02:00:00", museum)) == "2024-11-03T07:00:00Z"
+
+  expect format(parse_reading_time("2024-03-10 02:30:00-05:00", museum)) == "2024-03-10T07:30:00Z"
+  expect format(parse_reading_time("2024-11-03 01:30:00-05:00", museum)) == "2024-11-03T06:30:00Z"
+}

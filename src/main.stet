@@ -29,7 +29,7 @@ data Options {
   artworks: cli.File,
   readings: Files,
   max_age: WholeSeconds,  // how long a reading may hold, such as 90s, 15m or 2h
-  zone_name: ZoneName?,   // the museum's time zone, such as Europe/Paris, which plain dates need
+  zone_name: ZoneName?,   // the museum's time zone, such as Europe/Paris, for dates and clock times
   as_of: Cutoff?,         // count display time only up to this time, or to the end of this date
   plan: cli.File?,        // forecast the rest from this lighting plan, given --as-of and --zone
   exact: Bool,            // print millilux-seconds, with no rounding
@@ -137,7 +137,7 @@ fn run(options: Options) -> Outcome {
   }
 
   var log = ReadingLog.new()
-  for file in options.readings { load(file, text => log.add_file(text)) }
+  for file in options.readings { load(file, text => log.add_file(text, museum_zone)) }
 
   var outlook: Outlook? = none
   if options.plan is some(file) {

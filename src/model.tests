@@ -585,7 +585,7 @@ test "a damaged file is read or refused, with no panic or hang" (
   museum_zone = zone_of(museum.place)
   tasks.isolated(limits: tasks.Limits { cpu: :total(1s), memory: 1 << 28 }, () => {
     var log = ReadingLog.new()
-    log.add_file(readings) catch _ {}
+    log.add_file(readings, museum_zone) catch _ {}
     sensors = log.into_sensors()
     artworks = artworks_file.parse(rows, museum_zone) catch _ { [] }
     for artwork in artworks { _ = artwork.assess(sensors, 10) }
@@ -596,7 +596,7 @@ test "a damaged file is read or refused, with no panic or hang" (
 
 fn sensors_in(text: Str) -> Sensors? {
   var log = ReadingLog.new()
-  log.add_file(text) catch _ { return none }
+  log.add_file(text, none) catch _ { return none }
   log.into_sensors()
 }
 

@@ -1,6 +1,7 @@
 // Reads files of sensor readings.
 part readings_file_spec
 
+import zone { Zone }
 import ./budget { Sensors, readings_of }
 import ./names { Names }
 import ./sheet { Row, Sheet, rows_of }
@@ -16,16 +17,18 @@ pub fn ReadingLog.new() -> ReadingLog {
   ReadingLog {}
 }
 
-pub fn ReadingLog.add_file(edit self, text: Str) {
+// Without a zone, each time has to give its own.
+pub fn ReadingLog.add_file(edit self, text: Str, museum_zone: Zone?) {
   // No row is skipped: each has to hold a reading, or the file is refused.
   claim if succeeds {
-    every row in rows_of(text) { is_reading(row) }
+    every row in rows_of(text) { is_reading(row, museum_zone) }
   }
 
   // Each row's reading is filed under that row's sensor, and nothing else is added or lost.
   claim if succeeds {
     every sensor: Text {
-      @filed_under(sensor) == (old self).filed_under(sensor) + readings_in(rows_of(text), sensor)
+      @filed_under(sensor)
+        == (old self).filed_under(sensor) + readings_in(rows_of(text), sensor, museum_zone)
     }
   }
 
@@ -33,13 +36,14 @@ pub fn ReadingLog.add_file(edit self, text: Str) {
   spec var done = List<Row>()
   while rows.next() {
     invariant rows_of(text) == done + rows.rows_left()
-    invariant every row in done { is_reading(row) }
+    invariant every row in done { is_reading(row, museum_zone) }
     invariant every sensor: Text {
-      @filed_under(sensor) == (old self).filed_under(sensor) + readings_in(done, sensor)
+      @filed_under(sensor)
+        == (old self).filed_under(sensor) + readings_in(done, sensor, museum_zone)
     }
 
     spec done = done + [rows.row()]
-    reading = Reading { at: rows.timestamp("time"), brightness: rows.lux("lux") }
+    reading = Reading { at: rows.reading_time("time", museum_zone), brightness: rows.lux("lux") }
     name = rows.name("sensor")
     if edit @by_sensor.get(name) is some(readings) {
       readings.push(reading)

@@ -2,7 +2,7 @@ import ./sheet { InvalidInput }
 
 fn hall_readings(files: [Str]) -> List<(Int, Int)> {
   var log = ReadingLog.new()
-  for text in files { log.add_file(text) }
+  for text in files { log.add_file(text, none) }
   sensors = log.into_sensors()
   hall = sensors.get("hall") else return []
   hall.readings.map(reading => (Int(reading.at), Int(reading.brightness)))
@@ -40,7 +40,7 @@ test "a brightness that can't be understood is refused, and never read as darkne
   expect one_row("1970-01-01T00:00:00Z,hall,{lux}") fails InvalidInput { line: 2, .. }
 }
 
-test "a time needs a zone and whole seconds" {
+test "a time needs whole seconds, and a zone if the museum gives none" {
   at = each(
     "",
     "1970-01-01",

@@ -96,10 +96,26 @@ pub fn Sheet.lux_hours(self, column: Str) -> MilliluxSeconds {
   i128(@thousandths(column)) * seconds_per_hour
 }
 
-pub fn Sheet.timestamp(self, column: Str) -> Instant {
-  claim if succeeds { @row().timestamp(column) == result } else { @row().timestamp(column) is none }
+pub fn Sheet.reading_time(self, column: Str, museum_zone: Zone?) -> Instant {
+  claim if succeeds {
+    @row().reading_time(column, museum_zone) == result
+  } else {
+    @row().reading_time(column, museum_zone) is none
+  }
 
-  instants.parse_timestamp(@cell(column)) else fail @expected(column, instants.timestamp_form)
+  cell = @cell(column)
+  instants.parse_reading_time(cell, museum_zone) catch e {
+    problem = match e {
+      :malformed =>
+        "must be a time in whole seconds, such as 2027-03-01 09:30:00 or 2027-03-01T09:30:00Z"
+      :needs_zone => "has no Z or offset, so give --zone"
+      :skipped =>
+        "the clocks skip that time in this --zone, so check the logger's clock, and add its offset"
+      :repeated(first, second) => "the clocks show that time twice, so write {first} for the first, or {second} for the second"
+    }
+
+    fail @invalid("{column} is \"{cell}\", but {problem}")
+  }
 }
 
 pub fn Sheet.date_or_timestamp(

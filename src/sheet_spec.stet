@@ -31,7 +31,9 @@ pub spec fn Row.thousandths(self, column: Str) -> Int? {
   }
 }
 
-pub spec fn Row.timestamp(self, column: Str) -> Instant? { instants.parse_timestamp(@text(column)) }
+pub spec fn Row.reading_time(self, column: Str, museum_zone: Zone?) -> Instant? {
+  some(instants.parse_reading_time(@text(column), museum_zone)) catch _ { none }
+}
 
 pub spec fn Row.date_or_timestamp(
   self,
