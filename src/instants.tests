@@ -135,3 +135,34 @@ test "just the times that the clocks skip or repeat need an offset" {
   expect format(parse_reading_time("2024-03-10 02:30:00-05:00", museum)) == "2024-03-10T07:30:00Z"
   expect format(parse_reading_time("2024-11-03 01:30:00-05:00", museum)) == "2024-11-03T06:30:00Z"
 }
+
+type RecentYear = Int where 1980 <= it <= 2100
+type NearbySecond = Int where -7200 <= it <= 7200
+
+// The second is near the year's first or second change of the clocks, if the zone has any.
+test "a logger's time is read as the second that it was written in, unless the clock repeats it" (
+  pick: u16,
+  year: RecentYear,
+  is_second_change: Bool,
+  shift: NearbySecond,
+) {
+  names = tzdata.names()
+  museum = zone_named(each("Europe/Dublin", "Australia/Lord_Howe", names[Int(pick) % names.size]))
+  var change = time.Date { year, month: 1, day: 1 }.start_of_day()
+  for _ in 0..(if is_second_change { 2 } else { 1 }) {
+    change = museum.next_change(change) else change
+  }
+
+  at = change + 1s * shift
+  written = museum.format("%F %T", at)
+
+  // Looks at the clock every quarter of an hour, which is as fine as these offsets get.
+  alike = List
+    .filled_by(2 * 96 + 1, count => at - 24h + 15m * count)
+    .filter(other => museum.to_local(other) == museum.to_local(at))
+  if alike.size == 1 {
+    expect parse_reading_time(written, museum) == at.seconds()
+  } else {
+    expect parse_reading_time(written, museum) fails :repeated(..)
+  }
+}

@@ -44,10 +44,12 @@ table Place   | zone_name: Str        | offset_hours: Int {
 }
 
 // How a time is written. `date` is the same as `utc`, except at the museum's midnight where a date
-// is allowed.
+// is allowed. So are `clock` and `export`, except in the readings of a museum that gives its zone.
 table Style | offset_minutes: Int | suffix: Str {
   utc       | 0                   | "Z"
   date      | 0                   | "Z"
+  clock     | 0                   | "Z"
+  export    | 0                   | "Z"
   behind    | -300                | "-05:00"
   ahead     | 345                 | ".000+05:45"
 }
@@ -155,6 +157,14 @@ fn Museum.timestamp(self, tick: Int, style: Style) -> Text {
   "{date_text(local)}T{clock.join(":")}{style.suffix}"
 }
 
+// A logger writes what the museum's clock shows, with no zone.
+fn Museum.reading_time(self, tick: Int, style: Style) -> Text {
+  if @place is none or style is not :clock | :export { return @timestamp(tick, style) }
+  clock = @clock(@seconds_at(tick))
+  separator = if style == :export { " " } else { "T" }
+  "{date_text(clock)}{separator}{hours_and_minutes(clock % 86_400 / 60)}:{(clock % 60).zero_pad(2)}"
+}
+
 // A date that ends something names the day before that midnight. A museum that gives no zone
 // has to write timestamps.
 fn Museum.boundary(self, tick: Int, style: Style, is_end: Bool) -> Text {
@@ -185,7 +195,7 @@ fn Museum.readings_text(self, samples: [Sample]) -> Text {
   var text = "time,sensor,lux\n"
   for sample in samples {
     text.add(
-      "{@timestamp(sample.at, sample.style)},{sample.room.label},{decimal(sample.brightness)}\n"
+      "{@reading_time(sample.at, sample.style)},{sample.room.label},{decimal(sample.brightness)}\n"
     )
   }
 
@@ -594,9 +604,9 @@ test "a damaged file is read or refused, with no panic or hang" (
 
 // What a file means, or none if it's refused.
 
-fn sensors_in(text: Str) -> Sensors? {
+fn sensors_in(text: Str, place: Place?) -> Sensors? {
   var log = ReadingLog.new()
-  log.add_file(text, none) catch _ { return none }
+  log.add_file(text, zone_of(place)) catch _ { return none }
   log.into_sensors()
 }
 
@@ -634,7 +644,7 @@ test "a file of readings that's cut short says nothing that the whole file didn'
   last: Sample,
 ) {
   text = rotate_columns(museum.readings_text(museum.samples + [last]), each(0..3))
-  check_cuts(text, sensors_in)
+  check_cuts(text, cut => sensors_in(cut, museum.place))
 }
 
 test "a file of artworks that's cut short says nothing that the whole file didn't" (
@@ -670,7 +680,7 @@ fn check_notes<T: Equal + Owned>(text: Str, notes: [Note], meaning: fn(Str) -> T
 }
 
 test "a column of notes can't hide a reading" (museum: Museum, notes: [Note; 4]) {
-  check_notes(museum.readings_text(museum.samples), notes, sensors_in)
+  check_notes(museum.readings_text(museum.samples), notes, text => sensors_in(text, museum.place))
 }
 
 test "a column of notes can't hide a display" (museum: Museum, notes: [Note; 4]) {
@@ -731,7 +741,7 @@ fn count_pieces(names: [Str]) -> Int? {
 fn count_sensors(names: [Str]) -> Int? {
   var text = "time,sensor,lux\n"
   for name in names { text.add("2027-03-01T00:00:00Z,{quoted(name)},1\n") }
-  sensors_in(text)?.size
+  sensors_in(text, none)?.size
 }
 
 // Two spellings of a name are refused in either order, even with another name between them.

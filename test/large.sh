@@ -23,6 +23,10 @@ awk 'BEGIN {
 rows=$(grep -c '492,750.000  419,750.000  73,000.000      0.000        15d 5h  ok$' out)
 [ "$rows" = 1000 ] || { echo "only $rows rows are right:"; head out; exit 1; }
 
+# The same year on a logger's clock in Tokyo gives the same report.
+sed 's/T/ /; s/Z//' readings.csv > export.csv
+"$PROGRAM" artworks.csv export.csv --max-age 1m --zone Asia/Tokyo | cmp - out
+
 # The greatest amounts, for all the time that can be written, neither overflow nor lose a digit.
 cat > artworks.csv <<'END'
 artwork,sensor,from,to,budget_lux_hours,worst_case_lux

@@ -37,6 +37,21 @@ expect_text out 'Print    4,320,000,000    50,001  4,319,950,000         -1   23
 expect_exit 2 env TZ=America/Los_Angeles "$PROGRAM" artworks.csv readings.csv --max-age 1s
 expect_text err 'give --zone'
 
+# Nor does it for a logger's clock. In New York, this reading holds for the display's last hour.
+printf 'time,sensor,lux\n2027-03-01 23:00:00,hall,0\n' > export.csv
+cat > stamped.csv <<'END'
+artwork,sensor,from,to,budget_lux_hours,worst_case_lux
+Print,hall,2027-03-01T05:00:00Z,2027-03-02T05:00:00Z,1200,50
+END
+for machine in UTC0 JST-9 America/Los_Angeles; do
+  export TZ=$machine
+  expect_exit 0 "$PROGRAM" stamped.csv export.csv --max-age 2h --zone America/New_York
+  expect_text out 'Print    1,200.000     0.000  1,150.000     50.000           23h  ok'
+  expect_exit 2 "$PROGRAM" stamped.csv export.csv --max-age 2h
+  expect_text err 'export.csv:2: time is "2027-03-01 23:00:00", but has no Z or offset, so give --zone'
+done
+unset TZ
+
 expect_exit 2 "$PROGRAM" artworks.csv missing --max-age 1s --zone UTC
 expect_text err 'no such file or folder'
 
