@@ -22,6 +22,34 @@ pub type BadTime = malformed | needs_zone | skipped | repeated(first: Text, seco
 
 // A timestamp whose zone is left off is a time on the museum's clock.
 pub fn parse_reading_time(text: Str, museum_zone: Zone?) -> Instant {
+  // A time that has a zone keeps it. Any other needs the museum's.
+  claim if parse_timestamp(text) is some(at) {
+    succeeds and result == at
+  } else {
+    fails or (museum_zone is not none and parse_clock_time(text) is not none)
+  }
+
+  // A reading is never put at the wrong second: whenever the logger's clock showed that time,
+  // that's when it counts from. The zone library makes no claims about the years 0 and 9999.
+  claim if succeeds
+      and parse_timestamp(text) is none
+      and museum_zone is some(museum)
+      and parse_clock_time(text) is some(clock)
+      and 0 < clock.shown.date.year < 9999 {
+    shown_at = Moment.from_seconds(if clock.is_leap { result - 1 } else { result })
+    is_only_showing(museum, clock.shown, shown_at)
+  }
+
+  // A time that the clock shows just once is accepted.
+  claim if museum_zone is some(museum)
+      and parse_clock_time(text) is some(clock)
+      and 0 < clock.shown.date.year < 9999
+      and not clock.is_leap {
+    every taken: Moment {
+      if is_only_showing(museum, clock.shown, taken) { succeeds }
+    }
+  }
+
   if parse_timestamp(text) is some(at) { return at }
   clock = parse_clock_time(text) else fail BadTime.malformed
   museum = museum_zone else fail BadTime.needs_zone
@@ -33,6 +61,10 @@ pub fn parse_reading_time(text: Str, museum_zone: Zone?) -> Instant {
     :ambiguous(first, second) =>
       fail BadTime.repeated(format_in(museum, first.seconds()), format_in(museum, second.seconds()))
   }
+}
+
+spec fn is_only_showing(museum: Zone, shown: LocalTime, at: Moment) -> Bool {
+  every moment: Moment { museum.shows(moment, shown) == (moment == at) }
 }
 
 // No LocalTime is a leap second, so for one of those, `shown` is the second before it.

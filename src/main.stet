@@ -122,8 +122,9 @@ fn run(options: Options) -> Outcome {
       and any plan_file.parse returned parsed { given == parsed }
   }
 
-  // Dates are read in the zone that the user named, and in no other.
+  // Dates and clock times are read in the zone that the user named, and in no other.
   claim before artworks_file.parse(_, used_zone) { identical(used_zone, options.museum_zone()) }
+  claim before ReadingLog.add_file(_, _, used_zone) { identical(used_zone, options.museum_zone()) }
 
   museum_zone = options.museum_zone()
   artworks = load(options.artworks, text => artworks_file.parse(text, museum_zone))
