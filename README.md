@@ -25,7 +25,7 @@ Build it with `stet build`, which writes tmp/main, and try the example:
 | Option | Meaning |
 |-|-|
 | `--max-age TIME` | Required. How long a reading may hold, such as `90s`, `15m` or `2h`. |
-| `--zone NAME` | The museum's time zone, as the IANA database names it, such as `America/Los_Angeles` or `UTC`. Without it, a plain date in the artworks or in `--as-of` is refused. |
+| `--zone NAME` | The museum's time zone, as the IANA database names it, such as `America/Los_Angeles` or `UTC`. Without it, a plain date in the artworks or in `--as-of` is refused, and so is a reading's time with no zone. |
 | `--as-of WHEN` | Counts display time only up to a timestamp, or to the end of a date. Without it, the rest of a display that's still running is charged as missing. |
 | `--plan FILE` | Forecasts the display time that `--as-of` leaves out, from the lighting that you intend. It needs `--as-of` and `--zone`. |
 | `--exact` | Prints whole millilux-seconds. Without it, exposure is rounded up and the remainder down, so a row may not add up in its last digit. |
@@ -80,7 +80,21 @@ don't overlap. They share the one budget. The worst case has to be at least 0.00
 a reading may be 0.
 
 **Readings** has the columns `time,sensor,lux`. Give as many files as you like, in any order. If a
-sensor has different readings for the same second, the brightest is used.
+sensor has different readings for the same second, the brightest is used. Here alone, a `time` may leave
+off its zone, with a `T` or a space after the date, as a logger's export does:
+
+    time,sensor,lux
+    2027-03-01 10:00:00,east,50
+    2027-03-01 18:00:00,east,0
+
+That's the time on the museum's clock, in the zone that `--zone` names. A time with a `Z` or an offset
+keeps it, and a file or a sensor may have both kinds.
+
+**The hour that repeats when the clocks go back still needs its offsets.** In New York,
+`2027-11-07 01:30:00` comes twice, and a wrong guess could hide an hour's light, so it's refused. Add
+`-04:00` to that hour's rows from before the change, and `-05:00` to those from after it. The message
+gives both forms. A time that's skipped when the clocks go forward is refused too, since it means that
+the logger wasn't following the clock in that zone.
 
 **The plan** has the columns `sensor,days,from,to,lux`. The sensor has to be one that an artwork names.
 `days` is one of `Mon Tue Wed Thu Fri Sat Sun`, a range of them, which may wrap (`Fri-Mon`), or one
@@ -106,14 +120,17 @@ in all the readings is charged at the worst case, with a warning.
 - Each row of the plan reaches the forecast, with its own sensor, days, times and light.
 - A date in the years 1 to 9997 begins when the calendar in the `--zone` first reaches it, and ends
   when that first passes it. With no `--zone`, no date is accepted.
+- A reading's time that has a zone keeps it. One that has none is only accepted with `--zone`. In the
+  years 1 to 9998, it counts from the one second at which the clock in that zone shows it, and is
+  refused if there are two or none. A leap second counts as the second after it.
 
 These proofs take rows and cells as Stet's CSV library defines them, and dates and zones as its time
-libraries do. What amount, timestamp, days or time of day a cell stands for is only tested, and so are
-finding the zone by its name, dates in other years, that `from` takes a day's start and `to` its end,
-and that a good file is accepted. It's also only tested that a file is refused if it's cut off within
-a line, if stray quotes join its rows, if two names are too close, or if a plan has an unknown sensor
-or a row that ends when it begins. A file that has lost whole lines from its end can't be told from a
-shorter one.
+libraries do. What amount, timestamp, clock time, days or time of day a cell stands for is only tested,
+and so are finding the zone by its name, dates and clock times in other years, which leap seconds are
+accepted, that `from` takes a day's start and `to` its end, and that a good file is accepted. It's also
+only tested that a file is refused if it's cut off within a line, if stray quotes join its rows, if two
+names are too close, or if a plan has an unknown sensor or a row that ends when it begins. A file that
+has lost whole lines from its end can't be told from a shorter one.
 
 **Proved, for all readings and displays:**
 - The totals are just what you'd get by looking at each second on display. It's charged at the
@@ -154,9 +171,10 @@ which includes laying out each piece's forecast and writing its time with an off
 
 One test compares every byte of the report, and the exit code, with a slow model. It generates up to
 three pieces that move between sensors, dates and zones, `--as-of`, plans, exact and rounded figures,
-and readings that are shuffled, repeated and split between files. Two others draw zones from the whole
-database, and days around a change of the clocks. One checks the seconds that are charged, and the
-other pastes "Take down by" into `to` and `--as-of`, with readings that follow the plan.
+and readings, with or without a zone, that are shuffled, repeated and split between files. Three others
+draw zones from the whole database, and times around a change of the clocks. One checks the seconds that
+are charged, one reads back what a logger's clock shows, and one pastes "Take down by" into `to` and
+`--as-of`, with readings that follow the plan.
 
 **Checked at run time:** totals have 128 bits, and an overflow would stop the program. A test shows
 that the greatest brightness fits for all of the years 0 to 9999. That no input crashes the program
