@@ -112,62 +112,68 @@ accent. Readings under such a name for a sensor go unused. A display whose senso
 in all the readings is charged at the worst case, with a warning.
 
 ## How sure it is
+The proofs take rows and cells as Stet's CSV library defines them, and dates and zones as its time
+libraries do. Each rule below also relies on the steps that are listed under "Only tested".
+
 **Proved, for every file that's accepted:**
 - No row is skipped. Each reading reaches the sensor with exactly the name in its row, and a sensor
   gets no others.
-- Each row of artworks becomes one display of the piece that it names, with that row's own sensor,
-  times and worst case. A piece is listed once, with the budget that all of its rows give.
+- Each row of artworks becomes one display of the piece with exactly that name, with the row's own
+  sensor, times and worst case. A name is listed once, with the budget that all of its rows give.
 - Each row of the plan reaches the forecast, with its own sensor, days, times and light.
-- A date in the years 1 to 9997 begins when the calendar in the `--zone` first reaches it, and ends
-  when that first passes it. With no `--zone`, no date is accepted.
-- A reading's time that has a zone keeps it. One that has none is only accepted with `--zone`. In the
-  years 1 to 9998, it counts from the one second at which the clock in that zone shows it, and is
-  refused if there are two or none. A leap second counts as the second after it.
-
-These proofs take rows and cells as Stet's CSV library defines them, and dates and zones as its time
-libraries do. What amount, timestamp, clock time, days or time of day a cell stands for is only tested,
-and so are finding the zone by its name, dates and clock times in other years, which leap seconds are
-accepted, that `from` takes a day's start and `to` its end, and that a good file is accepted. It's also
-only tested that a file is refused if it's cut off within a line, if stray quotes join its rows, if two
-names are too close, or if a plan has an unknown sensor or a row that ends when it begins. A file that
-has lost whole lines from its end can't be told from a shorter one.
+- A date in the years 1 to 9997 runs from the first moment of that day in the `--zone` to the first
+  moment of the next. With no `--zone`, no date is accepted.
+- A reading's time that has a zone keeps it. One that has none is only accepted with `--zone`.
+- In the years 1 to 9998, a time with no zone means the one second at which the museum's clock shows
+  it. It's refused if the clock shows it twice or never. A leap second counts as the second after it.
 
 **Proved, for all readings and displays:**
-- The totals are just what you'd get by looking at each second on display. It's charged at the
-  latest reading if that's younger than the age limit (the brightest, in a tie), and otherwise at the
-  worst case. No second is charged twice.
-- A display with no reading during it, or within the age limit before it, costs the full worst case.
+- Each second on display is charged once: at the latest reading if that's younger than the age limit
+  (the brightest, in a tie), and otherwise at the worst case. The totals are the sums of those charges.
+- A display costs the full worst case if there's no reading during it, and none within the age limit
+  before it.
 - Missing time never costs nothing: each second of it is charged at least one millilux-second.
 - If the real light never exceeded the reading that held, or the worst case when none did, the total
   is at least the light that really fell.
-- However readings are shuffled, repeated or split between files, the report is made from the very
-  same data. So the totals, the warnings and the verdict can't change.
-- A piece is over budget exactly when its exact total is above its budget. Rounding goes toward
-  caution, by less than one in the last digit, and the remainder is negative just when a piece is over.
-- Cutting displays off, as `--as-of` does, keeps exactly the seconds before that time.
+- Shuffling readings, repeating them or splitting them between files can't change the totals, the
+  warnings or the verdict.
+- A piece is over budget exactly when its exact total is above its budget.
+- The figures for the first table are rounded toward caution, by less than one in the last digit.
+  "Remaining" is negative just when a piece is over.
 - Every piece that was read is judged, with the age limit that was given. Only `--as-of` can take
-  away any of its display time.
-- The search for warnings looks at just the readings that hold during a display, and others from the
-  same seconds. It finds every conflict among them and no other, and the brightest reading that's
-  above its display's worst case.
+  away any of its display time, and it keeps exactly the seconds before that time.
+- The search for warnings finds every conflict at a reading that holds during a display, and no other.
+  It also finds the brightest such reading that's above its display's worst case.
 - Once the report is written, the exit code is 1 if any piece is over budget, else 4 if the forecast
   puts one over, and otherwise 0. If it can't be written, the code is 3. If any file is refused, it's
   2, and no report is printed.
 
 **Proved, for all plans:**
-- The light to come is just what you'd get by looking at each display second from `--as-of` on. It
-  costs the sensor's brightest row for what the museum's clock then shows, and otherwise the worst case.
-  So the order of the rows can't matter.
+- Each display second from `--as-of` on costs the sensor's brightest row for what the museum's clock
+  then shows, or the worst case if there's none. "To come" is their sum, whatever the order of the rows.
 - "Take down by" is the first second that puts the piece above its budget. It's `already over` just
   when the piece is over now, and `no need` just when it ends within its budget.
-- If each second to come is later charged what was forecast, a count that ends at that time finds the
-  piece within its budget, and one that ends a second later finds it over.
+- A piece that comes down at that time is within its budget, and a second later it's over. This needs
+  each second to come to be charged what was forecast, and the charge before `--as-of` to stay the
+  same. So if readings from before then arrive late, forecast again.
 - A plan never changes what's been charged, or which pieces are over budget now.
 
-These proofs stop at the numbers. **Only tested** are reading the options, opening the right files
-and passing on all of their readings, giving the search for warnings each sensor's displays, the
-warning of a silent sensor, the plan's two warnings, the order of the pieces, and all the printed text,
-which includes laying out each piece's forecast and writing its time with an offset.
+**Only tested:**
+- Reading the options, finding the zone by its name, opening the right files, and passing all of their
+  readings on to be charged.
+- What amount, timestamp, clock time, days or time of day a cell stands for. That includes which leap
+  seconds are accepted, dates and clock times outside the years above, and that `from` takes a day's
+  start and `to` its end.
+- That a good file is accepted.
+- That a file is refused if it's cut off within a line, if stray quotes join its rows, or if a plan has
+  an unknown sensor or a row that ends when it begins. A file that has lost whole lines from its end
+  can't be told from a shorter one.
+- That names which are too close are refused. To the proofs, two spellings are two pieces with two
+  budgets, or two sensors.
+- Giving the search for warnings the right displays, the warning of a silent sensor, and the plan's two
+  warnings.
+- All the printed text, including the order of the pieces, and the forecast's table with its rounding
+  and its times.
 
 One test compares every byte of the report, and the exit code, with a slow model. It generates up to
 three pieces that move between sensors, dates and zones, `--as-of`, plans, exact and rounded figures,
