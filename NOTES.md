@@ -1,12 +1,7 @@
 # Notes
 
 ## Open questions about the spec
-- **Should a reading from the hour that the clocks repeat be accepted with no offset?** In New York,
-  `2027-11-07 01:30:00` comes twice, and the row doesn't say which is meant. For now it's refused, so
-  that hour's rows still need an offset, once a year. Taking either time, or both, could make a dark
-  reading hold when it wasn't taken (rules 2 and 3), the order of the rows mustn't matter (rule 4), and
-  leaving the row out would skip it (rule 7). To accept it, the owner would have to relax one of those,
-  such as by charging the whole stretch at its brightest reading or the worst case, whichever is more.
+None.
 
 ## Rules that must always hold
 1. Every second on display is charged exactly once, as measured or as missing.
