@@ -932,3 +932,84 @@ test "a time that the clocks skip is refused" with scenarios {
       )
   })
 }
+
+const line_break =
+  "a cell holds a line feed or a carriage return, so check the quotes, or put the cell on one line"
+
+const print_until_noon = "Print,east,2027-03-01T10:00:00Z,2027-03-01T12:00:00Z,100,200"
+
+test "ditto marks in three columns don't hide a piece, a reading or a row of the plan"
+    with scenarios {
+  artworks = [
+    "artwork,sensor,from,to,budget_lux_hours,worst_case_lux,room,medium,lender",
+    "Map,east,2027-03-01,2027-03-01,5000,50,Hall,paper,Lee",
+    `Print,east,2027-03-01,2027-03-01,5000,50,",","`,
+    `Fan,east,2027-03-01,2027-03-01,100,50,",","`,
+  ]
+  readings = [
+    "time,sensor,lux,room,meter,by",
+    "2027-03-01T10:00:00Z,east,0,Hall,M1,Ann",
+    `2027-03-01T10:15:00Z,east,0,",","`,
+    `2027-03-01T10:30:00Z,east,150,",","`,
+  ]
+  rows = [
+    "sensor,days,from,to,lux,room,lamp,by",
+    "east,Mon-Sun,00:00,24:00,0,Hall,LED,Ann",
+    `east,Sat-Sun,10:00,18:00,30,",","`,
+    `east,Mon-Fri,10:00,18:00,150,",","`,
+  ]
+  (lines, operands) = each(
+    (artworks, "ditto.csv log.csv"),
+    (readings, "art.csv ditto.csv"),
+    (rows, "art.csv log.csv --as-of 2027-02-28 --plan ditto.csv"),
+  )
+  options = "--max-age 2h --zone UTC"
+  with_example(() => {
+    expect run_rows([print_until_noon], [], options).exit_code == 1
+    write_file("ditto.csv", lines.join("\n") + "\n")
+    expect run_command("{operands} {options}") == refusal("ditto.csv:3: {line_break}")
+  })
+}
+
+test "a real note of two lines is refused too" with scenarios {
+  rows = [
+    "sensor,days,from,to,lux,note",
+    "east,Mon-Sun,00:00,24:00,0,closed",
+    "east,Mon-Fri,10:00,18:00,150,\"new lamps\nfrom March\"",
+  ]
+  options = "--max-age 2h --zone UTC --as-of 2027-02-28 --plan plan.csv"
+  with_example(() => {
+    write_file("plan.csv", rows.join("\n") + "\n")
+    expect run_rows([print_until_noon], [], options) == refusal("plan.csv:3: {line_break}")
+  })
+}
+
+test "quoted commas, doubled quotes and Windows line endings work" with scenarios {
+  artworks = [
+    "artwork,sensor,from,to,budget_lux_hours,worst_case_lux,room,medium,lender",
+    `Αθήνα,7,2027-03-01T10:00:00Z,2027-03-01T12:00:00Z,100,200,"Hall, north","ink, 12"" wide",Lee`,
+    `Hall,hall,2027-03-01T10:00:00Z,2027-03-01T12:00:00Z,100,200,"""","""",""""`,
+  ]
+  readings = [
+    "time,sensor,lux",
+    "2027-03-01T10:00:00Z,7,0",
+    "2027-03-01T10:30:00Z,7,150",
+    "2027-03-01T10:00:00Z,hall,50",
+  ]
+  with_example(() => {
+    write_file("art.csv", artworks.join("\r\n") + "\r\n")
+    write_file("log.csv", readings.join("\n") + "\n")
+    outcome = run_command("art.csv log.csv --max-age 2h")
+    expect outcome.exit_code == 1
+    expect outcome.stdout == """
+      Light exposure in lux-hours
+
+      Artwork   Budget  Measured  Assumed  Remaining  Missing time  Status
+      Αθήνα    100.000   225.000    0.000   -125.000          none  OVER
+      Hall     100.000   100.000    0.000      0.000          none  ok
+
+      Over budget: 1 of 2
+
+      """
+  })
+}
