@@ -4,7 +4,7 @@ part artworks_file_spec
 import zone { Zone }
 import ./budget { Artwork, Display }
 import ./names { Names }
-import ./sheet { Row, Sheet, rows_of }
+import ./sheet { Row, Sheet, is_one_line, rows_of }
 import ./units { Period }
 
 // Returns the artworks in the order that they're first named. Without a zone, a date is refused.

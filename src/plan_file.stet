@@ -3,7 +3,7 @@ import time
 import ./budget { Artwork }
 import ./day_plan { Hours, TimeOfDay }
 import ./plan { Days, Lighting, Weekday }
-import ./sheet { Row, Sheet, rows_of }
+import ./sheet { Row, Sheet, is_one_line, rows_of }
 
 const weekday_names: [Str; 7] = ["Mon", "Tue", "Wed", "Thu", "Fri", "Sat", "Sun"]
 
@@ -12,6 +12,10 @@ const time_form = "a time from 00:00 to 24:00, written as HH:MM"
 
 pub fn parse(text: Str, artworks: [Artwork]) -> List<Lighting> {
   // No row is skipped, and each keeps its own cells.
+  claim if succeeds {
+    every row in rows_of(text) { is_one_line(row.cells) }
+  }
+
   claim if succeeds {
     result.size == rows_of(text).size
       and every index, row in rows_of(text) { describes(row, result[index]) }
@@ -22,6 +26,7 @@ pub fn parse(text: Str, artworks: [Artwork]) -> List<Lighting> {
   spec var done = List<Row>()
   while rows.next() {
     invariant rows_of(text) == done + rows.rows_left()
+    invariant every row in done { is_one_line(row.cells) }
     invariant lighting.size == done.size
       and every index, row in done { describes(row, lighting[index]) }
 

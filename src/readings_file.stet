@@ -4,7 +4,7 @@ part readings_file_spec
 import zone { Zone }
 import ./budget { Sensors, readings_of }
 import ./names { Names }
-import ./sheet { Row, Sheet, rows_of }
+import ./sheet { Row, Sheet, is_one_line, rows_of }
 import ./timeline { Reading, Timeline, same_readings }
 
 // The readings from all the files so far, in the order that they came.

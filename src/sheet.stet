@@ -17,6 +17,7 @@ pub type Sheet { reader: csv.Reader, unended_line: Int? = none }
 // The header has to name all of `columns`, and may have others. A blank file has no rows.
 pub fn Sheet.new(text: Str, columns: [Str]) -> Sheet {
   claim if succeeds { result.rows_left() == rows_of(text) }
+  claim if succeeds and table_in(text).first() is some(header) { is_one_line(header) }
 
   if text.is_blank() { return Sheet { reader: csv.reader("", ',') } }
   var reader = csv.named_reader(text, ',') catch e { fail malformed(e) }
@@ -36,6 +37,7 @@ pub fn Sheet.new(text: Str, columns: [Str]) -> Sheet {
 // Moves to the next row, or returns false if there's none.
 pub fn Sheet.next(edit self) -> Bool {
   claim if succeeds and result { (old self).rows_left() == [@row()] + @rows_left() }
+  claim if succeeds and result { is_one_line(@row().cells) }
   claim if succeeds and not result { (old self).rows_left().size == 0 }
 
   has_row = @reader.next() catch e { fail malformed(e) }

@@ -4,12 +4,22 @@ part of sheet
 // A row's cells as they're written, and the name of the column that each is in.
 pub spec data Row { columns: List<List<u8>>, cells: List<List<u8>> }
 
-// Every row below the header. How text splits into rows and cells is defined by the csv library.
+// The header and the rows. How text splits into rows and cells is defined by the csv library.
+spec fn table_in(text: Str) -> List<List<List<u8>>> {
+  if text.is_blank() { [] } else { csv.table_of(csv.without_bom(text, true), ',') }
+}
+
+// Every row below the header.
 pub spec fn rows_of(text: Str) -> List<Row> {
-  lines = csv.table_of(csv.without_bom(text, true), ',')
-  if text.is_blank() or lines.size == 0 { return [] }
+  lines = table_in(text)
+  if lines.size == 0 { return [] }
   columns = lines[0].map(name => trimmed(name).lower_ascii().bytes)
   lines[1..].map(cells => Row { columns, cells })
+}
+
+// Rows are only ever joined by a cell that runs over the end of a line.
+pub spec fn is_one_line(cells: [List<u8>]) -> Bool {
+  every cell in cells { not cell.has('\n') and not cell.has('\r') }
 }
 
 spec fn trimmed(cell: [u8]) -> Str {
