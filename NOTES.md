@@ -25,6 +25,7 @@ None.
     that the plan calls dark.
 13. A reading's time with no zone is the one second at which the museum's clock shows it. If the clock
     shows it twice or never, it's refused. A time with a `Z` or an offset keeps it, whatever `--zone` says.
+14. In an accepted file, each line that isn't blank is the header or exactly one row.
 
 ## Other rules that a user would notice
 - Names of artworks and sensors have to match exactly, apart from spaces around them. Column names
@@ -42,8 +43,6 @@ None.
   uses still have to be valid.
 - A blank or negative brightness is refused, and so is a finer amount or time than the README
   allows. Only the first mistake is reported, with its file and line.
-- A quoted cell may have several lines, unless it also has as many commas as a row does. That's what
-  two stray quotes make of the rows between them, so the file is refused.
 - Extra zeros and exponents do no harm, so `1.5000`, `1.5e3` and `10:00:00.000Z`
   are accepted. A leap second, at the end of June or December, counts as the second after it.
 - A time with no zone is refused even if its sensor is unused or nothing was on display, when the clock

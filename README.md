@@ -72,6 +72,11 @@ no two may have the same name. Amounts have at most three decimal places. Timest
 seconds and a zone, as in `2027-03-01T09:30:00Z` or `2027-03-01T09:30:00-05:00`. The last line needs
 a line ending, since a file that was cut short in the middle of `150` would otherwise read as 1 lux.
 
+**One row is one line.** A cell that holds a line feed or a carriage return is refused, in the header
+and in ignored columns too, since ditto marks (`"`) on two lines would otherwise join their rows. **That
+refuses a real note of two lines,** so put it on one. Quoted commas, doubled quotes and Windows line
+endings all work.
+
 **Artworks** has the columns `artwork,sensor,from,to,budget_lux_hours,worst_case_lux`. `from` and
 `to` are timestamps or dates. A date is a whole day in the zone that `--zone` names, from its first
 instant to the first of the next day, so it may have 23 or 25 hours. The `to` day is included. For a
@@ -116,6 +121,7 @@ The proofs take rows and cells as Stet's CSV library defines them, and dates and
 libraries do. Each rule below also relies on the steps that are listed under "Only tested".
 
 **Proved, for every file that's accepted:**
+- No cell holds a line feed or a carriage return, in the header or in any row.
 - No row is skipped. Each reading reaches the sensor with exactly the name in its row, and a sensor
   gets no others.
 - Each row of artworks becomes one display of the piece with exactly that name, with the row's own
@@ -165,9 +171,10 @@ libraries do. Each rule below also relies on the steps that are listed under "On
   seconds are accepted, dates and clock times outside the years above, and that `from` takes a day's
   start and `to` its end.
 - That a good file is accepted.
-- That a file is refused if it's cut off within a line, if stray quotes join its rows, or if a plan has
-  an unknown sensor or a row that ends when it begins. A file that has lost whole lines from its end
-  can't be told from a shorter one.
+- That each line which isn't blank is then the header or exactly one row, and which line a refusal names.
+- That a file is refused if it's cut off within a line, or if a plan has an unknown sensor or a row
+  that ends when it begins. A file that has lost whole lines from its end can't be told from a shorter
+  one.
 - That names which are too close are refused. To the proofs, two spellings are two pieces with two
   budgets, or two sensors.
 - Giving the search for warnings the right displays, the warning of a silent sensor, and the plan's two

@@ -100,9 +100,8 @@ test "ditto marks in a column of notes don't hide a piece that's over budget" wi
   ]
   with_example(() => {
     write_file("ditto.csv", rows.join("\n") + "\n")
-    expect run_command("ditto.csv readings.csv --max-age 2h --zone UTC") == refusal(
-      "ditto.csv:3: a quoted cell runs on into what looks like another row, so check its quotes"
-    )
+    expect run_command("ditto.csv readings.csv --max-age 2h --zone UTC")
+      == refusal("ditto.csv:3: {line_break}")
   })
 }
 

@@ -655,18 +655,18 @@ test "a file of artworks that's cut short says nothing that the whole file didn'
 }
 
 // What someone might put in a column of their own.
-table Note  | cell: Str                  | is_stray: Bool {
+table Note  | cell: Str                  | is_refused: Bool {
   empty     | ""                         | false
   plain     | "on loan"                  | false
   list      | `"a, b, c, d, e, f, g, h"` | false
-  two_lines | "\"on loan,\nfrom Tate\""  | false
+  two_lines | "\"on loan,\nfrom Tate\""  | true
   ditto     | `"`                        | true
   unclosed  | `"on loan`                 | true
   inches    | `12"`                      | true
 }
 
-// Adds a column of notes, from the header down. The file has to mean what it did, though it may be
-// refused for a stray quote.
+// Adds a column of notes, from the header down. The file has to mean what it did, unless it's
+// refused for a stray quote or a line break.
 fn check_notes<T: Equal + Owned>(text: Str, notes: [Note], meaning: fn(Str) -> T?) {
   is_first = each(true, false)
   var noted = ""
@@ -675,8 +675,8 @@ fn check_notes<T: Equal + Owned>(text: Str, notes: [Note], meaning: fn(Str) -> T
     noted.add(if is_first { "{note.cell},{line}\n" } else { "{line},{note.cell}\n" })
   }
 
-  found = meaning(noted)
-  expect found == meaning(text) or (found is none and notes.any(note => note.is_stray))
+  is_refused = notes.first_items(text.lines().size).any(note => note.is_refused)
+  expect meaning(noted) == if is_refused { none } else { meaning(text) }
 }
 
 test "a column of notes can't hide a reading" (museum: Museum, notes: [Note; 4]) {

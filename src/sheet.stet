@@ -1,5 +1,5 @@
-// Reads a CSV file a row at a time, by column name. Nothing is rounded or skipped: a cell that
-// isn't a whole number of seconds or thousandths is refused.
+// Reads a CSV file a row at a time, by column name. One row is one line. Nothing is rounded or
+// skipped: a cell that isn't a whole number of seconds or thousandths is refused.
 part sheet_spec
 
 import csv
@@ -11,7 +11,7 @@ import ./units { Instant, Millilux, MilliluxSeconds, Thousandths, WorstCase, sec
 pub data InvalidInput { line: Int, message: Text }
 
 // `unended_line` is the number of the last line, if it has no line ending.
-pub type Sheet { reader: csv.Reader, unended_line: Int? = none }
+pub type Sheet { text: Str, reader: csv.Reader, unended_line: Int? = none }
   claim @reader.separator_byte() == ',' and not @reader.is_exact()
 
 // The header has to name all of `columns`, and may have others. A blank file has no rows.
@@ -19,12 +19,15 @@ pub fn Sheet.new(text: Str, columns: [Str]) -> Sheet {
   claim if succeeds { result.rows_left() == rows_of(text) }
   claim if succeeds and table_in(text).first() is some(header) { is_one_line(header) }
 
-  if text.is_blank() { return Sheet { reader: csv.reader("", ',') } }
-  var reader = csv.named_reader(text, ',') catch e { fail malformed(e) }
-  refuse_hidden_rows(reader.names, reader.line)
-  reader.rename_columns(name => unicode.trim(name).lower_ascii()) catch e { fail malformed(e) }
+  if text.is_blank() { return Sheet { text, reader: csv.reader("", ',') } }
+  var reader = csv.named_reader(text, ',') catch e { fail malformed(text, e) }
+  refuse_line_breaks(reader.names, reader.line)
+  reader.rename_columns(name => unicode.trim(name).lower_ascii()) catch e {
+    fail malformed(text, e)
+  }
+
   unended_line: Int? = if text.ends_with("\n") { none } else { text.count("\n") + 1 }
-  sheet = Sheet { reader, unended_line }
+  sheet = Sheet { text, reader, unended_line }
   for column in columns {
     if not sheet.reader.names.any(name => name == column) {
       fail sheet.invalid("the header has no {column} column")
@@ -40,8 +43,8 @@ pub fn Sheet.next(edit self) -> Bool {
   claim if succeeds and result { is_one_line(@row().cells) }
   claim if succeeds and not result { (old self).rows_left().size == 0 }
 
-  has_row = @reader.next() catch e { fail malformed(e) }
-  if has_row { refuse_hidden_rows(@reader.row, @reader.line) }
+  has_row = @reader.next() catch e { fail malformed(@text, e) }
+  if has_row { refuse_line_breaks(@reader.row, @reader.line) }
 
   // A logger that dies while it writes "150" leaves "1", and nothing else shows that it did. This
   // waits until the end, so that an earlier mistake is reported first.
@@ -160,17 +163,33 @@ pub fn Sheet.expected(self, column: Str, form: Str) -> InvalidInput {
   @invalid("{column} is \"{@cell(column)}\", but must be {form}")
 }
 
-// Two stray quotes in a column, such as ditto marks, make one cell of all that's between them. That
-// cell then has a line break and at least a row's worth of commas, which a real note seldom does.
-fn refuse_hidden_rows(cells: [Text], line: Int) {
-  if cells.any(cell => cell.has('\n') and cell.count(",") >= cells.size - 1) {
-    fail InvalidInput {
-      line,
-      message: "a quoted cell runs on into what looks like another row, so check its quotes",
-    }
+// Stray quotes on two lines, such as ditto marks, make one cell of all that's between them, and
+// nothing can tell that from a real note of two lines.
+fn refuse_line_breaks(cells: [Text], line: Int) {
+  if cells.any(cell => cell.has('\n') or cell.has('\r')) { fail line_break(line) }
+}
+
+fn line_break(line: Int) -> InvalidInput {
+  InvalidInput {
+    line,
+    message: "a cell holds a line feed or a carriage return, so check the quotes, or put the cell on one line",
   }
 }
 
-fn malformed(problem: csv.ParseError) -> InvalidInput {
+// A row that has a line break may go wrong in some other way further on, where the csv library then
+// stops. Each earlier row was one line, so it begins at the first line that isn't a whole row.
+fn malformed(text: Str, problem: csv.ParseError) -> InvalidInput {
+  for index, line in text.lines().first_items(problem.line) {
+    is_never_closed = problem.kind is :unclosed_quote and problem.line == index + 1
+    if line.has('\r') or (ends_inside_quotes(line) and not is_never_closed) {
+      return line_break(index + 1)
+    }
+  }
+
   InvalidInput { line: problem.line, message: "{problem.kind.message()}" }
+}
+
+fn ends_inside_quotes(line: Str) -> Bool {
+  _ = csv.rows(line, ',') catch e { return e.kind is :unclosed_quote }
+  false
 }
