@@ -1012,3 +1012,14 @@ test "quoted commas, doubled quotes and Windows line endings work" with scenario
       """
   })
 }
+
+test "a sensor that the artworks spell in another way doesn't lose all its readings"
+    with scenarios {
+  print = "Print,East,2027-03-01,2027-03-01,1500,50"
+  options = "--max-age 24h --zone UTC"
+  with_example(() => {
+    expect run_rows([print], ["2027-03-01T00:00:00Z,east,500"], options)
+      == refusal("log.csv:2: sensor \"east\" {too_close}")
+    expect run_rows([print], ["2027-03-01T00:00:00Z,East,500"], options).exit_code == 1
+  })
+}
