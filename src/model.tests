@@ -766,6 +766,45 @@ test "a sensor keeps all its readings, however its name is retyped" (spelling: S
   check_names(spelling, count_sensors)
 }
 
+type Version = usual | typed | unrelated
+
+// The first two rows are in the artworks, and there are two in each of two files of readings.
+test "a sensor has one spelling in all the files, and the first row with another is refused" (
+  spelling: Spelling,
+  versions: [Version; 6],
+) with scenarios {
+  names = versions.map(version => match version {
+    :usual => spelling.usual()
+    :typed => spelling.typed()
+    :unrelated => "hall"
+  })
+
+  // A piece may have any sensor's name, in any spelling.
+  display = "2027-03-01T00:00:00Z,2027-03-02T00:00:00Z,0,1"
+  artworks = [
+    "artwork,sensor,from,to,budget_lux_hours,worst_case_lux\n",
+    "{quoted(spelling.typed())},{quoted(names[0])},{display}\n",
+    "Hall,{quoted(names[1])},{display}\n",
+  ]
+  readings = names[2..].map(name => "2027-03-01T00:00:00Z,{quoted(name)},1\n")
+  first = names.first_where(name => name != "hall") else "hall"
+  second = names.find_where(name => name != "hall" and name != first)
+
+  scenarios.run(main.main, autostart: false, () => {
+    write_file("art", artworks.join(""))
+    write_file("z", "time,sensor,lux\n{readings[0]}{readings[1]}")
+    write_file("a", "time,sensor,lux\n{readings[2]}{readings[3]}")
+    outcome = run_command("art z a --max-age 1h")
+    if second is some(row) {
+      place = ["art:2", "art:3", "z:2", "z:3", "a:2", "a:3"][row]
+      expect outcome.exit_code == 2 and outcome.stdout == ""
+      expect outcome.stderr.starts_with("lightbudget: {place}: sensor ")
+    } else {
+      expect outcome.exit_code == 1 and outcome.stderr == ""
+    }
+  })
+}
+
 test "a letter's case never makes another name, in any alphabet" {
   cased = unicode.property_ranges("Cased") else panic("it's a property")
   for range in cased.chunks(2) {
