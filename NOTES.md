@@ -30,8 +30,8 @@ None.
 ## Other rules that a user would notice
 - Names of artworks and sensors have to match exactly, apart from spaces around them. Column names
   may be in either case.
-- Names that are too close are refused at the first row with the second spelling. The sensors in the
-  file of artworks aren't compared, with each other or with those in the readings.
+- Names that are too close are refused at the first row with the second spelling, taking the artworks
+  first and then the readings in the order given. An artwork's name isn't compared with a sensor's.
 - Case is Unicode's full folding, so `ß` matches `ss` and `SS`, and `ﬁ` matches `fi`. Turkish pairs
   count too: `I` matches `i` or `ı`, and `İ` matches `i`. But `i` and `ı` stay apart, as do `I` and `İ`.
 - So `Maße` and `Masse` are refused as too close. Capitals that drop an accent, as in `Αθήνα` and

@@ -108,13 +108,13 @@ which the museum's clock shows one of its days, at or after `from` and before `t
 clocks repeat counts twice, and a skipped one never. Where rows overlap, the brightest counts. For dark
 hours, give a row with a `lux` of 0.
 
-**Names** have to be spelled the same way each time. Two artworks, or two sensors in any of the
-readings, are refused if their names differ only in any mix of letter case, straight or curly
-apostrophes and quotation marks, invisible characters, the kind or number of spaces between words, and
-how an accent is encoded. **No other slip is caught:** `Rose` and `Rosé` are two pieces with two
-budgets, and so are names with a Latin letter and its Cyrillic twin, or in capitals that drop an
-accent. Readings under such a name for a sensor go unused. A display whose sensor is spelled otherwise
-in all the readings is charged at the worst case, with a warning.
+**Names** have to be spelled the same way each time. Two artworks, or two sensors anywhere in the
+artworks and the readings, are refused if their names differ only in any mix of letter case, straight or
+curly apostrophes and quotation marks, invisible characters, the kind or number of spaces between words,
+and how an accent is encoded. **No other slip is caught:** `Rose` and `Rosé` are two pieces with two
+budgets, and so are names with a Latin letter and its Cyrillic twin, or in capitals that drop an accent.
+Readings under such a name for a sensor go unused. A display whose sensor has no readings is charged at
+the worst case, with a warning.
 
 ## How sure it is
 The proofs take rows and cells as Stet's CSV library defines them, and dates and zones as its time

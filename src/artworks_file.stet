@@ -8,7 +8,8 @@ import ./sheet { Row, Sheet, is_one_line, rows_of }
 import ./units { Period }
 
 // Returns the artworks in the order that they're first named. Without a zone, a date is refused.
-pub fn parse(text: Str, museum_zone: Zone?) -> List<Artwork> {
+// Their sensors are added to `sensor_names`, for the readings to be compared with.
+pub fn parse(text: Str, museum_zone: Zone?, edit sensor_names: Names) -> List<Artwork> {
   // No row is skipped, and each piece has the budget that all of its rows give.
   claim if succeeds {
     every row in rows_of(text) {
@@ -33,7 +34,7 @@ pub fn parse(text: Str, museum_zone: Zone?) -> List<Artwork> {
 
   var rows =
     Sheet.new(text, ["artwork", "sensor", "from", "to", "budget_lux_hours", "worst_case_lux"])
-  var artworks = Map<Text, Artwork>(), names = Names.new()
+  var artworks = Map<Text, Artwork>(), names = Names.new(), sensors = Set<Text>()
   spec var done = List<Row>()
   while rows.next() {
     invariant rows_of(text) == done + rows.rows_left()
@@ -49,6 +50,7 @@ pub fn parse(text: Str, museum_zone: Zone?) -> List<Artwork> {
 
     spec done = done + [rows.row()]
     names.add(rows, "artwork")
+    if sensors.add(rows.name("sensor")) { sensor_names.add(rows, "sensor") }
     name = rows.name("artwork")
     allowed = rows.lux_hours("budget_lux_hours")
     edit artwork = artworks.get_or_insert(name, Artwork.new(name, allowed))

@@ -1,10 +1,12 @@
 import ./sheet { InvalidInput }
 
+fn parse_text(text: Str) -> List<Artwork> {
+  var sensor_names = Names.new()
+  parse(text, Zone.new_utc(), edit sensor_names)
+}
+
 fn parse_rows(rows: [Str]) -> List<Artwork> {
-  parse(
-    "artwork,sensor,from,to,budget_lux_hours,worst_case_lux\n" + rows.join("\n") + "\n",
-    Zone.new_utc(),
-  )
+  parse_text("artwork,sensor,from,to,budget_lux_hours,worst_case_lux\n" + rows.join("\n") + "\n")
 }
 
 fn period_of(from: Str, to: Str) -> Period {
@@ -53,12 +55,12 @@ test "a piece that moves takes its sensor and worst case from each row" {
 test "names are kept as written, apart from spaces around them" {
   artworks = parse_rows([
     "Print,Hall,2027-03-01,2027-03-31,100,50",
-    "Prints,hall,2027-03-01,2027-03-31,100,50",
+    "Prints,halls,2027-03-01,2027-03-31,100,50",
     " Print\u{a0},\tEast  Hall ,2027-04-01,2027-04-30,100,50",
   ])
   expect artworks.flat_map(
     artwork => artwork.displays.map(shown => "{artwork.name}/{shown.sensor}")
-  ) == ["Print/Hall", "Print/East  Hall", "Prints/hall"]
+  ) == ["Print/Hall", "Print/East  Hall", "Prints/halls"]
 }
 
 test "an artwork can't have two budgets, or be in two places at once" {
@@ -96,7 +98,7 @@ test "a row that makes no sense is refused" {
 }
 
 test "a file with no artworks is refused" {
-  expect parse("", none) fails InvalidInput { message: "there are no artworks", .. }
-  expect parse(" \n \n", none) fails InvalidInput { message: "there are no artworks", .. }
+  expect parse_text("") fails InvalidInput { message: "there are no artworks", .. }
+  expect parse_text(" \n \n") fails InvalidInput { message: "there are no artworks", .. }
   expect parse_rows([]) fails InvalidInput { message: "there are no artworks", .. }
 }

@@ -10,6 +10,7 @@ import ./artworks_file
 import ./budget { Artwork, Sensors }
 import ./forecast { Forecast }
 import ./instants
+import ./names { Names }
 import ./plan { Plan }
 import ./plan_file
 import ./plan_warnings
@@ -123,11 +124,13 @@ fn run(options: Options) -> Outcome {
   }
 
   // Dates and clock times are read in the zone that the user named, and in no other.
-  claim before artworks_file.parse(_, used_zone) { identical(used_zone, options.museum_zone()) }
+  claim before artworks_file.parse(_, used_zone, _) { identical(used_zone, options.museum_zone()) }
   claim before ReadingLog.add_file(_, _, used_zone) { identical(used_zone, options.museum_zone()) }
 
   museum_zone = options.museum_zone()
-  artworks = load(options.artworks, text => artworks_file.parse(text, museum_zone))
+  var sensor_names = Names.new()
+  artworks =
+    load(options.artworks, text => artworks_file.parse(text, museum_zone, edit sensor_names))
   var so_far = artworks, cutoff: Instant? = none, heading = ""
   if options.as_of is some(when) {
     end = instants.parse_date_or_timestamp(when, :end, museum_zone)
@@ -137,7 +140,7 @@ fn run(options: Options) -> Outcome {
     heading = "As of {when}: later display time isn't counted.\n"
   }
 
-  var log = ReadingLog.new()
+  var log = ReadingLog.new(sensor_names)
   for file in options.readings { load(file, text => log.add_file(text, museum_zone)) }
 
   var outlook: Outlook? = none

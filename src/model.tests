@@ -10,18 +10,19 @@ import server/scenarios { CommandResult, run_command, write_file }
 import ./artworks_file
 import ./budget { Artwork, Sensors }
 import ./main
+import ./names { Names }
 import ./readings_file { ReadingLog }
 
-// Names that differ by an accent are different names. A display may also have a retyped sensor,
+// Names that differ by an accent are different names. A display may also have a mistyped sensor,
 // which gets none of the readings.
-table Room     | label: Str {
-  east         | "east"
-  other_east   | "éast"
-  retyped_east | "East"
-  west         | "west"
+table Room      | label: Str {
+  east          | "east"
+  other_east    | "éast"
+  mistyped_east | "eats"
+  west          | "west"
 }
 
-type ReadRoom = Room where it != :retyped_east
+type ReadRoom = Room where it != :mistyped_east
 
 table Piece   | label: Str {
   print       | "Print"
@@ -594,10 +595,11 @@ test "a damaged file is read or refused, with no panic or hang" (
   rows = damage(museum.artworks_text(), position, new_byte)
   museum_zone = zone_of(museum.place)
   tasks.isolated(limits: tasks.Limits { cpu: :total(1s), memory: 1 << 28 }, () => {
-    var log = ReadingLog.new()
+    var sensor_names = Names.new()
+    artworks = artworks_file.parse(rows, museum_zone, edit sensor_names) catch _ { [] }
+    var log = ReadingLog.new(sensor_names)
     log.add_file(readings, museum_zone) catch _ {}
     sensors = log.into_sensors()
-    artworks = artworks_file.parse(rows, museum_zone) catch _ { [] }
     for artwork in artworks { _ = artwork.assess(sensors, 10) }
   })
 }
@@ -605,13 +607,14 @@ test "a damaged file is read or refused, with no panic or hang" (
 // What a file means, or none if it's refused.
 
 fn sensors_in(text: Str, place: Place?) -> Sensors? {
-  var log = ReadingLog.new()
+  var log = ReadingLog.new(Names.new())
   log.add_file(text, zone_of(place)) catch _ { return none }
   log.into_sensors()
 }
 
 fn artworks_in(text: Str, place: Place?) -> List<Artwork>? {
-  some(artworks_file.parse(text, zone_of(place))) catch _ { none }
+  var sensor_names = Names.new()
+  some(artworks_file.parse(text, zone_of(place), edit sensor_names)) catch _ { none }
 }
 
 // Moves each line's first `count` cells to its end.

@@ -8,13 +8,14 @@ import ./sheet { Row, Sheet, is_one_line, rows_of }
 import ./timeline { Reading, Timeline, same_readings }
 
 // The readings from all the files so far, in the order that they came.
-pub type ReadingLog { by_sensor: Map<Text, List<Reading>> = Map(), names: Names = Names.new() }
+pub type ReadingLog { by_sensor: Map<Text, List<Reading>> = Map(), names: Names }
   claim every _, readings in @by_sensor { readings.size > 0 }
 
-pub fn ReadingLog.new() -> ReadingLog {
+// `names` has the sensors that the artworks name, which no reading may spell in another way.
+pub fn ReadingLog.new(take names: Names) -> ReadingLog {
   claim every sensor: Text { result.filed_under(sensor).size == 0 }
 
-  ReadingLog {}
+  ReadingLog { names }
 }
 
 // Without a zone, each time has to give its own.

@@ -1,7 +1,7 @@
 import ./sheet { InvalidInput }
 
 fn hall_readings(files: [Str]) -> List<(Int, Int)> {
-  var log = ReadingLog.new()
+  var log = ReadingLog.new(Names.new())
   for text in files { log.add_file(text, none) }
   sensors = log.into_sensors()
   hall = sensors.get("hall") else return []
