@@ -176,6 +176,14 @@ fn judge(
     shown == artworks.map(artwork => artwork.assess(sensors, max_age))
   }
 
+  // No sensor's readings go unnoticed: an artwork names it, or a warning does.
+  claim before report.render_warnings(shown) {
+    every sensor, _ in sensors {
+      warnings.is_used(sensor, artworks)
+        or shown.has("Sensor {sensor} has readings, but no artwork uses it")
+    }
+  }
+
   claim result.is_any_over_budget
     == any artwork in artworks { artwork.charge(sensors, max_age) > artwork.budget }
 

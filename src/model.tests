@@ -519,6 +519,12 @@ fn Museum.expected(self) -> CommandResult {
   stdout.add("Light exposure in {unit}\n\n{line_up(rows)}\nOver budget: {over} of {pieces.size}\n")
   if @plan() is not none { stdout.add(@forecast(pieces)) }
   warnings.add(plan_warnings)
+  for room in Room.all.sorted_by(room => room.label.char_list().map(char => Int(char))) {
+    if @samples.any(sample => sample.room == room) and @stays().all(stay => stay.room != room) {
+      warnings.add("- Sensor {room.label} has readings, but no artwork uses it\n")
+    }
+  }
+
   if warnings != "" { stdout.add("\nWarnings\n{warnings}") }
   will_be_over = @plan() is not none and pieces.any(piece => @left_at_end(piece) < 0)
   CommandResult { exit_code: if over > 0 { 1 } else if will_be_over { 4 } else { 0 }, stdout }
