@@ -8,7 +8,7 @@ None.
 2. A reading holds until the next one or until the age limit, and never longer or earlier.
 3. A dead sensor never passes for a dark room: missing time is charged at the worst case, before the
    first reading and after the last too.
-4. Shuffling or repeating readings never changes the answer.
+4. Shuffling, repeating or splitting the readings never changes the report.
 5. When readings for the same second disagree, the artwork is charged for the brightest.
 6. A piece is over budget exactly when its exact total is above its budget, even by one
    millilux-second, and rounding never makes a piece look safer than it is.
@@ -26,6 +26,7 @@ None.
 13. A reading's time with no zone is the one second at which the museum's clock shows it. If the clock
     shows it twice or never, it's refused. A time with a `Z` or an offset keeps it, whatever `--zone` says.
 14. In an accepted file, each line that isn't blank is the header or exactly one row.
+15. Every reading either reaches a sensor that an artwork names, or its sensor is named in a warning.
 
 ## Other rules that a user would notice
 - Names of artworks and sensors have to match exactly, apart from spaces around them. Column names

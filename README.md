@@ -113,8 +113,14 @@ artworks and the readings, are refused if their names differ only in any mix of 
 curly apostrophes and quotation marks, invisible characters, the kind or number of spaces between words,
 and how an accent is encoded. **No other slip is caught:** `Rose` and `Rosé` are two pieces with two
 budgets, and so are names with a Latin letter and its Cyrillic twin, or in capitals that drop an accent.
-Readings under such a name for a sensor go unused. A display whose sensor has no readings is charged at
-the worst case, with a warning.
+
+A display whose sensor has no readings is charged at the worst case, with a warning. A sensor that has
+readings, but that no row of artworks names, changes no total and no exit code. It may be a slip, so
+each gets a warning, after all the others and in the order of the names' Unicode code points:
+
+    - Sensor eats has readings, but no artwork uses it
+
+A sensor that any row names gets none, whatever that row's dates or `--as-of`.
 
 ## How sure it is
 The proofs take rows and cells as Stet's CSV library defines them, and dates and zones as its time
@@ -150,6 +156,7 @@ libraries do. Each rule below also relies on the steps that are listed under "On
   away any of its display time, and it keeps exactly the seconds before that time.
 - The search for warnings finds every conflict at a reading that holds during a display, and no other.
   It also finds the brightest such reading that's above its display's worst case.
+- Each sensor that has readings is named by an artwork, or has its warning in the list to be printed.
 - Once the report is written, the exit code is 1 if any piece is over budget, else 4 if the forecast
   puts one over, and otherwise 0. If it can't be written, the code is 3. If any file is refused, it's
   2, and no report is printed.
@@ -178,7 +185,7 @@ libraries do. Each rule below also relies on the steps that are listed under "On
 - That names which are too close are refused. To the proofs, two spellings are two pieces with two
   budgets, or two sensors.
 - Giving the search for warnings the right displays, the warning of a silent sensor, and the plan's two
-  warnings.
+  warnings. That only an unused sensor is warned of as one, just once and in order.
 - All the printed text, including the order of the pieces, and the forecast's table with its rounding
   and its times.
 

@@ -46,6 +46,11 @@ pub fn Artwork.as_of(self, cutoff: Instant) -> Artwork {
   Artwork { ..self, displays }
 }
 
+// The sensors that the artworks name, even in a display that has no time left.
+pub fn sensors_of(artworks: [Artwork]) -> Set<Text> {
+  Set.of(artworks.flat_map(artwork => artwork.displays.map(display => display.sensor)))
+}
+
 // Each sensor's timeline, by the sensor's name. One that never reported has no entry.
 pub type Sensors = Map<Text, Timeline>
 

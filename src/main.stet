@@ -212,6 +212,7 @@ fn judge(
     problems += plan_warnings.find(ahead.artworks, ahead.cutoff, ahead.plan, sensors, max_age, unit)
   }
 
+  problems += warnings.find_unused(artworks, sensors)
   Outcome {
     text: text + report.render_warnings(problems),
     is_any_over_budget: assessments.any(assessment => assessment.is_over_budget()),

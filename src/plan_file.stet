@@ -21,7 +21,7 @@ pub fn parse(text: Str, artworks: [Artwork]) -> List<Lighting> {
       and every index, row in rows_of(text) { describes(row, result[index]) }
   }
 
-  sensors = Set.of(artworks.flat_map(artwork => artwork.displays.map(display => display.sensor)))
+  sensors = budget.sensors_of(artworks)
   var rows = Sheet.new(text, ["sensor", "days", "from", "to", "lux"]), lighting = List<Lighting>()
   spec var done = List<Row>()
   while rows.next() {

@@ -22,6 +22,18 @@ pub fn find(artwork: Artwork, sensors: Sensors, max_age: MaxAge) -> List<Text> {
   problems
 }
 
+// Warns of each sensor that no display has, in the order of `sensors`.
+pub fn find_unused(artworks: [Artwork], sensors: Sensors) -> List<Text> {
+  claim every sensor, _ in sensors {
+    is_used(sensor, artworks) or result.has("Sensor {sensor} has readings, but no artwork uses it")
+  }
+
+  used = budget.sensors_of(artworks)
+  sensors.keys()
+    .filter(sensor => not used.has(sensor))
+    .map(sensor => "Sensor {sensor} has readings, but no artwork uses it")
+}
+
 // `too_bright` is the brightest reading that was above the worst case of its display.
 type Findings { conflicts: Set<Instant> = Set(), too_bright: Reading? = none }
 
