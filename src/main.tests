@@ -1079,3 +1079,18 @@ test "unused sensors are listed by their code points, and an artwork's name does
     expect outcome.stdout.ends_with("east has no readings at all\n{lines.join("")}")
   })
 }
+
+test "a control character in a name doesn't lose a reading, or give a second budget"
+    with scenarios {
+  readings = ["2027-03-01T10:00:00Z,east,0", "2027-03-01T10:30:00Z,east\u{0},150"]
+  robes = [
+    "Robe,east,2027-03-01,2027-03-01,1500,50",
+    "Robe\u{2},east,2027-03-02,2027-03-02,1500,50",
+  ]
+  with_example(() => {
+    expect run_rows([print_until_noon], readings, "--max-age 2h")
+      == refusal(`log.csv:3: sensor "east\x00" ` + too_close)
+    expect run_rows(robes, [], "--max-age 2h --zone UTC")
+      == refusal(`art.csv:3: artwork "Robe\x02" ` + too_close)
+  })
+}
