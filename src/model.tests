@@ -706,6 +706,9 @@ table Fragment      | usual: Str       | other: Str {
   zero_width        | "a"              | "\u{200b}a"
   direction         | "a"              | "a\u{200e}"
   hidden_space      | "a b"            | "a \u{2060} b"
+  control           | "ab"             | "a\u{1f}b\u{0}"
+  placeholder       | "\u{e9}"         | "\u{2800}e\u{fffc}\u{301}"
+  tab               | "a b"            | "a\t\u{7f} b"
   split_accent      | "\u{e9}"         | "e\u{200d}\u{301}"
   latin             | "Iris"           | "iRIS"
   capital_accent    | "\u{e9}"         | "E\u{301}"
@@ -814,16 +817,45 @@ test "a sensor has one spelling in all the files, and the first row with another
   })
 }
 
-test "a letter's case never makes another name, in any alphabet" {
-  cased = unicode.property_ranges("Cased") else panic("it's a property")
-  for range in cased.chunks(2) {
+fn chars_with(property: Str) -> List<Char> {
+  ranges = unicode.property_ranges(property) else panic("it's a property")
+  var chars = List<Char>()
+  for range in ranges.chunks(2) {
     for code in range[0]..=range[1] {
-      name = "a{Char.of(u32(code)) else panic("it's a letter")}"
-      for other in [unicode.upper(name), unicode.lower(name)] {
-        check_same(name, other, count_sensors)
-      }
+      chars.push(Char.of(u32(code)) else panic("it's a character"))
     }
   }
+
+  chars
+}
+
+test "a letter's case never makes another name, in any alphabet" {
+  for char in chars_with("Cased") {
+    name = "a{char}"
+    for other in [unicode.upper(name), unicode.lower(name)] {
+      check_same(name, other, count_sensors)
+    }
+  }
+}
+
+fn invisible_chars() -> List<Char> {
+  controls = chars_with("Cc").filter(char => char is not '\t'..='\r' | '\u{85}')
+  controls + chars_with("Default_Ignorable_Code_Point") + ['\u{fffc}', '\u{2800}']
+}
+
+test "no invisible character makes another name, wherever it is" {
+  for char in invisible_chars() {
+    for name in ["{char}ab c", "a{char}b c", "ab {char} c", "ab c {char}"] {
+      check_same("ab c", name, count_pieces)
+      check_same("ab c", name, count_sensors)
+    }
+  }
+}
+
+test "a control character that's a space still parts two words" {
+  name = "a{each('\t', '\u{b}', '\u{c}', '\u{85}')}b"
+  check_same("a b", name, count_pieces)
+  expect count_pieces(["ab", name]) == 2
 }
 
 test "names that differ in any other way stay apart" {
