@@ -49,7 +49,7 @@ table differ_in_case(a: Char, b: Char) -> Bool {
 fn look_of(name: Str) -> Text {
   var visible = ""
   for char in name.chars {
-    if not unicode.is_default_ignorable(char) { visible.push_char(char) }
+    if not is_invisible(char) { visible.push_char(char) }
   }
 
   // Accents have to be in one form both before and after folding, which can change them.
@@ -60,6 +60,14 @@ fn look_of(name: Str) -> Text {
 
   // İ has come apart into I and a dot, or was typed as i and a dot, its small form outside Turkish.
   straight.replace("I\u{307}", "İ").replace("i\u{307}", "İ")
+}
+
+// A control character that's a space, such as a tab, shows as a gap. U+FFFC stands for an object
+// that was lost in pasting, and U+2800 is a blank in Braille.
+fn is_invisible(char: Char) -> Bool {
+  unicode.is_default_ignorable(char)
+    or (unicode.category(char) == :control and not char.is_space())
+    or char is '\u{fffc}' | '\u{2800}'
 }
 
 fn straighten(char: Char) -> Char {
