@@ -1094,3 +1094,18 @@ test "a control character in a name doesn't lose a reading, or give a second bud
       == refusal(`art.csv:3: artwork "Robe\x02" ` + too_close)
   })
 }
+
+test "a ditto mark isn't taken for a piece or a sensor" with scenarios {
+  (cell, name) = each((`""""`, `"`), ("\u{3003}", "\u{3003}"), ("\u{200b}", "\u{200b}"))
+  problem = "is \"{name}\", but must be a name with a visible letter or digit"
+  (robe, day_two) = ("Robe,east,2027-03-01,2027-03-01,1500,50", "2027-03-02,2027-03-02,1500,50")
+  readings: [Str] = ["2027-03-01T10:00:00Z,east,0", "2027-03-01T10:30:00Z,{cell},150"]
+  options = "--max-age 2h --zone UTC"
+  with_example(() => {
+    expect run_rows([robe, "{cell},east,{day_two}"], [], options)
+      == refusal("art.csv:3: artwork {problem}")
+    expect run_rows([robe, "Robe,{cell},{day_two}"], [], options)
+      == refusal("art.csv:3: sensor {problem}")
+    expect run_rows([print_until_noon], readings, options) == refusal("log.csv:3: sensor {problem}")
+  })
+}
