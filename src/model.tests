@@ -858,6 +858,29 @@ test "a control character that's a space still parts two words" {
   expect count_pieces(["ab", name]) == 2
 }
 
+fn check_accepted(name: Str, is_accepted: Bool) {
+  expected: Int? = if is_accepted { 1 } else { none }
+  expect count_pieces([name]) == expected and count_sensors([name]) == expected
+}
+
+// Unicode calls Hangul's blank fillers letters, and the apostrophe U+02BC too.
+test "any visible letter or digit makes a name, in any script" {
+  not_letters = Set.of(invisible_chars() + ['\u{2bc}'])
+  for char in chars_with(each("L", "N")) { check_accepted("{char}", not not_letters.has(char)) }
+}
+
+test "no other character makes a name, though a name may have it" {
+  for char in chars_with(each("M", "P", "S", "Z", "Cc", "Cf")) {
+    check_accepted("{char}", false)
+    check_accepted("\"{char} \u{3164}-", false)
+    check_accepted("{char}7", char is not '\n' | '\r')
+  }
+}
+
+test "a word such as ditto is still a name" {
+  expect count_pieces(["Robe", each("ditto", "do.", "同上")]) == 2
+}
+
 test "names that differ in any other way stay apart" {
   (a, b) = each(
     ("Rose", "Rosé"),
