@@ -35,6 +35,8 @@ None.
   first and then the readings in the order given. An artwork's name isn't compared with a sensor's.
 - The invisible characters are Unicode's default-ignorable ones, the control characters, U+FFFC and
   U+2800. A control that's white space, such as a tab, counts as a space instead.
+- The letter or digit that a name needs may be any of Unicode's letters or numbers, such as `Ⅳ`, `②` or
+  `々`, apart from the invisible ones and the apostrophe `ʼ`. Symbols such as `★` and `Ⓐ` don't count.
 - Case is Unicode's full folding, so `ß` matches `ss` and `SS`, and `ﬁ` matches `fi`. Turkish pairs
   count too: `I` matches `i` or `ı`, and `İ` matches `i`. But `i` and `ı` stay apart, as do `I` and `İ`.
 - So `Maße` and `Masse` are refused as too close. Capitals that drop an accent, as in `Αθήνα` and

@@ -114,6 +114,9 @@ curly apostrophes and quotation marks, invisible characters, the kind or number 
 and how an accent is encoded. **No other slip is caught:** `Rose` and `Rosé` are two pieces with two
 budgets, and so are names with a Latin letter and its Cyrillic twin, or in capitals that drop an accent.
 
+A name also needs a visible letter or digit, in any script, so a ditto mark such as `"` or `〃` is
+refused. **A word such as `ditto` is still a name,** and gets a budget of its own.
+
 A display whose sensor has no readings is charged at the worst case, with a warning. A sensor that has
 readings, but that no row of artworks names, changes no total and no exit code. It may be a slip, so
 each gets a warning, after all the others and in the order of the names' Unicode code points:
@@ -182,8 +185,8 @@ libraries do. Each rule below also relies on the steps that are listed under "On
 - That a file is refused if it's cut off within a line, or if a plan has an unknown sensor or a row
   that ends when it begins. A file that has lost whole lines from its end can't be told from a shorter
   one.
-- That names which are too close are refused. To the proofs, two spellings are two pieces with two
-  budgets, or two sensors.
+- That names are refused if they're too close, or have no visible letter or digit. To the proofs, two
+  spellings are two pieces with two budgets, or two sensors.
 - Giving the search for warnings the right displays, the warning of a silent sensor, and the plan's two
   warnings. That only an unused sensor is warned of as one, just once and in order.
 - All the printed text, including the order of the pieces, and the forecast's table with its rounding

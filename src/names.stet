@@ -1,4 +1,5 @@
-// Keeps one piece or sensor from being taken for two, because its name was typed in two ways.
+// Keeps one piece or sensor from being taken for two, because its name was typed in two ways, or a
+// ditto mark stood in for it.
 import unicode
 import ./sheet { Sheet }
 
@@ -9,9 +10,13 @@ data Spelling { name: Text, look: Text }
 
 pub fn Names.new() -> Names { Names {} }
 
-// Adds the name in a row's column, and fails if it's an earlier one, retyped.
+// Adds the name in a row's column, and fails if it's no name, or an earlier one, retyped.
 pub fn Names.add(edit self, row: Sheet, column: Str) {
   name = row.name(column)
+  if not name.chars.any(char => is_visible_letter_or_digit(char)) {
+    fail row.expected(column, "a name with a visible letter or digit")
+  }
+
   look = look_of(name)
   edit alike = @by_key.get_or_insert(look.replace("I", "i").replace("İ", "i").replace("ı", "i"), [])
   if alike.any(other => other.name == name) { return }
@@ -60,6 +65,12 @@ fn look_of(name: Str) -> Text {
 
   // İ has come apart into I and a dot, or was typed as i and a dot, its small form outside Turkish.
   straight.replace("I\u{307}", "İ").replace("i\u{307}", "İ")
+}
+
+// Some scripts' digits aren't decimal. Unicode has letters that are blank, and an apostrophe.
+fn is_visible_letter_or_digit(char: Char) -> Bool {
+  is_digit = unicode.category(char) is :decimal_number | :letter_number | :other_number
+  (unicode.is_letter(straighten(char)) or is_digit) and not is_invisible(char)
 }
 
 // A control character that's a space, such as a tab, shows as a gap. U+FFFC stands for an object
