@@ -27,6 +27,18 @@ rows=$(grep -c '492,750.000  419,750.000  73,000.000      0.000        15d 5h  o
 sed 's/T/ /; s/Z//' readings.csv > export.csv
 "$PROGRAM" artworks.csv export.csv --max-age 1m --zone Asia/Tokyo | cmp - out
 
+# Each of 100,000 sensors that no artwork uses gets one warning, in order.
+awk 'BEGIN {
+  print "time,sensor,lux"
+  for (n = 0; n < 200000; n++) printf "2027-01-01T00:00:00Z,spare%d,50\n", n % 100000
+}' > spares.csv
+sed 1d spares.csv | cut -d, -f2 | LC_ALL=C sort -u |
+  sed 's/.*/- Sensor & has readings, but no artwork uses it/' > expected
+code=0
+"$PROGRAM" artworks.csv spares.csv --max-age 1m --zone UTC > out || code=$?
+[ "$code" = 1 ] || { echo "expected exit code 1, but got $code"; exit 1; }
+grep '^- Sensor ' out | cmp - expected
+
 # The greatest amounts, for all the time that can be written, neither overflow nor lose a digit.
 cat > artworks.csv <<'END'
 artwork,sensor,from,to,budget_lux_hours,worst_case_lux
