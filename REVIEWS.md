@@ -1,5 +1,8 @@
 # Reviews
 
+Bugs 1 and 2 have since been fixed, and so have the owner's points 1, 2 and 8. Point 5 is settled: such
+a time stays refused.
+
 ## 2027-01-06, at b47eb3d: one bug
 
 ### What was tried, on the built program
