@@ -11,11 +11,12 @@ const days_form = "a day from Mon to Sun, a range such as Fri-Mon, or a date"
 const time_form = "a time from 00:00 to 24:00, written as HH:MM"
 
 pub fn parse(text: Str, artworks: [Artwork]) -> List<Lighting> {
-  // No row is skipped, and each keeps its own cells.
+  // No row is hidden in a cell of another.
   claim if succeeds {
     every row in rows_of(text) { is_one_line(row.cells) }
   }
 
+  // No row is skipped, and each keeps its own cells.
   claim if succeeds {
     result.size == rows_of(text).size
       and every index, row in rows_of(text) { describes(row, result[index]) }
