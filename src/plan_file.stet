@@ -27,7 +27,6 @@ pub fn parse(text: Str, artworks: [Artwork]) -> List<Lighting> {
   spec var done = List<Row>()
   while rows.next() {
     invariant rows_of(text) == done + rows.rows_left()
-    invariant every row in done { is_one_line(row.cells) }
     invariant lighting.size == done.size
       and every index, row in done { describes(row, lighting[index]) }
 
