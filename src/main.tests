@@ -2,21 +2,9 @@
 import time
 import tzdata
 import server/scenarios { CommandResult, run_command, start_command, write_file }
-
-const example_artworks: [u8] = embed "../example/artworks.csv"
-const example_readings: [u8] = embed "../example/readings.csv"
-
-// Runs a test's commands on a machine that has the example's files.
-fn with_example(scene: fn()) {
-  scenarios.run(main, autostart: false, () => {
-    write_file("artworks.csv", example_artworks)
-    write_file("readings.csv", example_readings)
-    scene()
-  })
-}
-
-fn refusal(message: Str) -> CommandResult {
-  CommandResult { exit_code: 2, stderr: "lightbudget: {message}\n" }
+import ./harness {
+  artworks_header, file_of, plan_header, print_until_noon, readings_header, refusal, run_plan,
+  run_rows, with_command, with_example,
 }
 
 // By hand: the watercolor has 40 × 1 + 50 × 1.5 + 55.5 × 2 + 50 × 7/6 + 45 × 11/6 lux-hours, and
@@ -48,7 +36,7 @@ test "the example, with its readings given once or twice" with scenarios {
 
 test "the exit code is 0 when every piece is within its budget" with scenarios {
   with_example(() => {
-    write_file("more.csv", "time,sensor,lux\n2027-01-04T12:00:00Z,west,100\n")
+    write_file("more.csv", file_of(readings_header, ["2027-01-04T12:00:00Z,west,100"]))
     expect run_command("artworks.csv readings.csv more.csv --max-age 2h --zone UTC").exit_code == 0
   })
 }
@@ -58,76 +46,64 @@ test "the exit code is 1 however many pieces are over budget, and whichever they
   // A day at the worst case costs 24 lux-hours.
   budgets = [each(23, 24), each(23, 24), each(23, 24)]
   over = budgets.count(allowed => allowed == 23)
-  var artworks = "artwork,sensor,from,to,budget_lux_hours,worst_case_lux\n"
-  for index, allowed in budgets {
-    artworks.add("Print {index},vault,2027-01-04,2027-01-04,{allowed},1\n")
-  }
-
-  with_example(() => {
-    write_file("three.csv", artworks)
-    outcome = run_command("three.csv readings.csv --max-age 2h --zone UTC")
+  displays = List.filled_by(3, at => "Print {at},vault,2027-01-04,2027-01-04,{budgets[at]},1")
+  with_command(() => {
+    outcome = run_rows(displays.map(row => row[..]), [], "--max-age 2h --zone UTC")
     expect outcome.stdout.contains("\nOver budget: {over} of 3\n")
     expect outcome.exit_code == if over == 0 { 0 } else { 1 }
   })
 }
 
 test "a number that was cut short doesn't pass for a dim room" with scenarios {
-  artworks = "artwork,sensor,from,to,budget_lux_hours,worst_case_lux\n"
-    + "Print,hall,2027-01-04,2027-01-04,1000,100\n"
-  readings = "time,sensor,lux\n2027-01-04T00:00:00Z,hall,150\n"
+  displays = ["Print,hall,2027-01-04,2027-01-04,1000,100"]
+  readings = ["2027-01-04T00:00:00Z,hall,150"]
+  options = "--max-age 24h --zone UTC"
   problem = "the last line has no line ending, so it may be cut short: check it, and add one"
-  with_example(() => {
-    write_file("art.csv", artworks)
-    write_file("all.csv", readings)
-    expect run_command("art.csv all.csv --max-age 24h --zone UTC").exit_code == 1
-    expect run_command("art.csv readings.csv --max-age 24h --zone UTC").exit_code == 1
+  with_command(() => {
+    expect run_rows(displays, readings, options).exit_code == 1
+    expect run_rows(displays, [], options).exit_code == 1
 
-    write_file("cut.csv", readings.trim_suffix("50\n"))
-    expect run_command("art.csv cut.csv --max-age 24h --zone UTC")
-      == refusal("cut.csv:2: {problem}")
-    write_file("cut.csv", artworks.trim_suffix("00\n"))
-    expect run_command("cut.csv readings.csv --max-age 24h --zone UTC")
-      == refusal("cut.csv:2: {problem}")
+    write_file("cut.csv", file_of(readings_header, readings).trim_suffix("50\n"))
+    expect run_command("art.csv cut.csv {options}") == refusal("cut.csv:2: {problem}")
+    write_file("cut.csv", file_of(artworks_header, displays).trim_suffix("00\n"))
+    expect run_command("cut.csv log.csv {options}") == refusal("cut.csv:2: {problem}")
   })
 }
 
 test "ditto marks in a column of notes don't hide a piece that's over budget" with scenarios {
   rows = [
-    "artwork,sensor,from,to,budget_lux_hours,worst_case_lux,lender",
     "Print,hall,2027-01-04,2027-01-04,5000,100,Tate",
     "Map,hall,2027-01-04,2027-01-04,5000,100,\"",
     "Robe,hall,2027-01-04,2027-01-04,10,100,\"",
   ]
-  with_example(() => {
-    write_file("ditto.csv", rows.join("\n") + "\n")
-    expect run_command("ditto.csv readings.csv --max-age 2h --zone UTC")
+  with_command(() => {
+    write_file("ditto.csv", file_of("{artworks_header},lender", rows))
+    write_file("log.csv", file_of(readings_header, []))
+    expect run_command("ditto.csv log.csv --max-age 2h --zone UTC")
       == refusal("ditto.csv:3: {line_break}")
   })
 }
 
 test "a name that only looks the same doesn't get a second budget, or lose a reading"
     with scenarios {
-  rows = [
-    "artwork,sensor,from,to,budget_lux_hours,worst_case_lux",
+  displays = [
     "Silk robe,east hall,2027-01-04,2027-01-04,3000,100",
     "Silk\u{a0}robe,east hall,2027-01-05,2027-01-05,3000,100",
   ]
-  with_example(() => {
-    write_file("art.csv", rows.join("\n") + "\n")
-    expect run_command("art.csv readings.csv --max-age 24h --zone UTC")
+  options = "--max-age 24h --zone UTC"
+  with_command(() => {
+    expect run_rows(displays, [], options)
       == refusal("art.csv:3: artwork \"Silk\u{a0}robe\" {too_close}")
 
-    write_file("art.csv", rows[..2].join("\n") + "\n")
-    write_file("dark.csv", "time,sensor,lux\n2027-01-04T00:00:00Z,east hall,0\n")
-    write_file("lit.csv", "time,sensor,lux\n2027-01-04T01:00:00Z,east\u{a0}hall,900\n")
-    expect run_command("art.csv dark.csv lit.csv --max-age 24h --zone UTC")
+    write_file("lit.csv", file_of(readings_header, ["2027-01-04T01:00:00Z,east\u{a0}hall,900"]))
+    expect run_rows(displays[..1], ["2027-01-04T00:00:00Z,east hall,0"], "lit.csv {options}")
       == refusal("lit.csv:2: sensor \"east\u{a0}hall\" {too_close}")
   })
 }
 
 test "a bad file is named, and there's no report" with scenarios {
   with_example(() => {
-    write_file("bad.csv", "time,sensor,lux\n\n2027-01-04T12:00:00Z,west,ERR\n")
+    write_file("bad.csv", file_of(readings_header, ["", "2027-01-04T12:00:00Z,west,ERR"]))
     expect run_command("artworks.csv readings.csv bad.csv --max-age 2h --zone UTC") == refusal(
       `bad.csv:3: lux is "ERR", but must be a number from 0 to about 9e15, with at most 3 decimal places`
     )
@@ -142,8 +118,9 @@ test "a bad file is named, and there's no report" with scenarios {
 }
 
 test "only the first mistake is reported, and it can't control the terminal" with scenarios {
+  readings = ["2027-01-04T12:00:00Z,west,\u{1b}[2K", "never,west,1"]
   with_example(() => {
-    write_file("bad.csv", "time,sensor,lux\n2027-01-04T12:00:00Z,west,\u{1b}[2K\nnever,west,1\n")
+    write_file("bad.csv", file_of(readings_header, readings))
     expect run_command("artworks.csv bad.csv gone.csv --max-age 2h --zone UTC") == refusal(
       `bad.csv:2: lux is "\x1b[2K", but must be a number from 0 to about 9e15, with at most 3 decimal places`
     )
@@ -167,7 +144,7 @@ test "the age limit has to be given once, in whole seconds" with scenarios {
 
 test "a long age limit is kept to the second" with scenarios {
   with_example(() => {
-    write_file("old.csv", "time,sensor,lux\n2026-01-04T23:59:59Z,vault,0\n")
+    write_file("old.csv", file_of(readings_header, ["2026-01-04T23:59:59Z,vault,0"]))
     expect run_command("artworks.csv old.csv --max-age 8760h --zone UTC").stdout
       .contains(" 1s  ok\n")
   })
@@ -215,7 +192,7 @@ test "--as-of leaves out later display time, and still charges what was missing 
 test "a reading has to be valid even if no total needs it" with scenarios {
   row = each("2027-01-04T09:00:00Z,unused,-1", "2030-01-01T00:00:00Z,west,-1")
   with_example(() => {
-    write_file("bad.csv", "time,sensor,lux\n{row}\n")
+    write_file("bad.csv", file_of(readings_header, ["{row}"]))
     expect run_command(
       "artworks.csv bad.csv readings.csv --max-age 2h --zone UTC --as-of 2027-01-04"
     )
@@ -234,17 +211,6 @@ test "--as-of takes a date to its end, and refuses what isn't a time" with scena
   })
 }
 
-// Runs the command on art.csv and log.csv, which have these rows below their headers.
-fn run_rows(displays: [Str], readings: [Str], options: Str) -> CommandResult {
-  var artworks = "artwork,sensor,from,to,budget_lux_hours,worst_case_lux\n"
-  var log = "time,sensor,lux\n"
-  for row in displays { artworks.add("{row}\n") }
-  for row in readings { log.add("{row}\n") }
-  write_file("art.csv", artworks)
-  write_file("log.csv", log)
-  run_command("art.csv log.csv {options}")
-}
-
 test "an evening's light in Los Angeles counts toward that day" with scenarios {
   robe = "Silk robe,east,2027-03-01,2027-03-01,400,50"
   readings = each(
@@ -255,7 +221,7 @@ test "an evening's light in Los Angeles counts toward that day" with scenarios {
     ],
     ["2027-02-28 12:00:00,east,0", "2027-03-01 10:00:00,east,50", "2027-03-01 20:00:00,east,0"],
   )
-  with_example(() => {
+  with_command(() => {
     expect run_rows([robe], readings, "--max-age 24h")
       == refusal(`art.csv:2: from is "2027-03-01", but a date needs a time zone, so give --zone`)
 
@@ -304,7 +270,7 @@ test "a display in dates is charged for every second of those days at the museum
   // One millilux holds for just those days. It's all measured, with nothing missing, only if the
   // display has just the same seconds.
   (to, as_of) = each(("{last}", ""), ("2200-01-01", "--as-of {last}"))
-  with_example(() => {
+  with_command(() => {
     outcome = run_rows(
       ["Print,hall,{first},{to},0,1"],
       ["{quarters[0]},hall,0.001"],
@@ -323,7 +289,7 @@ test "a day has 23 or 25 hours when the clocks change, and timestamps mean what 
     "Autumn print,hall,2027-11-07,2027-11-07,240,10",
     "City map,hall,2027-03-14T00:00:00Z,2027-03-15T00:00:00Z,240,10",
   ]
-  with_example(() => {
+  with_command(() => {
     outcome = run_rows(displays, [], "--max-age 1h --zone America/New_York")
     expect outcome.exit_code == 1
     expect outcome.stdout == """
@@ -351,7 +317,7 @@ test "--as-of takes a date to its end at the museum" with scenarios {
     "Fan,east,2027-05-01T12:00:00Z,2027-05-02,1000,100",
   ]
   options = "--max-age 8h --zone Asia/Tokyo --as-of 2027-05-01"
-  with_example(() => {
+  with_command(() => {
     outcome = run_rows(displays, ["2027-05-01T09:00:00+09:00,east,50"], options)
     expect outcome.exit_code == 0
     expect outcome.stdout == """
@@ -368,24 +334,22 @@ test "--as-of takes a date to its end at the museum" with scenarios {
   })
 }
 
-const robe_in_timestamps = "Silk robe,east,2027-03-01T00:00:00Z,2027-03-01T02:00:00Z,100,200"
-
 test "a date in `to` or --as-of needs --zone too" with scenarios {
-  with_example(() => {
+  with_command(() => {
     expect run_rows(
-      [robe_in_timestamps, "Fan,east,2027-03-01T00:00:00Z,2027-03-01,1,1"],
+      [print_until_noon, "Fan,east,2027-03-01T00:00:00Z,2027-03-01,1,1"],
       [],
       "--max-age 1h",
     ) == refusal(`art.csv:3: to is "2027-03-01", but a date needs a time zone, so give --zone`)
-    expect run_rows([robe_in_timestamps], [], "--max-age 1h --as-of 2027-03-01")
+    expect run_rows([print_until_noon], [], "--max-age 1h --as-of 2027-03-01")
       == refusal("--as-of is a date, which needs a time zone, so give --zone (see --help)")
   })
 }
 
 test "an unknown zone is refused, even if no date needs it" with scenarios {
   name = each("America/Los_Angles", "America", "utc", "localtime", "PST", "JST-9", "+01:00", "")
-  with_example(() => {
-    expect run_rows([robe_in_timestamps], [], "--max-age 1h --zone={name}") == refusal(
+  with_command(() => {
+    expect run_rows([print_until_noon], [], "--max-age 1h --zone={name}") == refusal(
       "--zone: must be a name from the IANA time zone database, such as America/Los_Angeles or UTC (see --help)"
     )
   })
@@ -397,16 +361,16 @@ test "a retyped name doesn't get a second budget" with scenarios {
     "{first},east,2027-03-01T00:00:00Z,2027-03-01T06:00:00Z,400,50",
     "{second},east,2027-03-02T00:00:00Z,2027-03-02T06:00:00Z,400,50",
   ]
-  with_example(() => {
+  with_command(() => {
     expect run_rows(displays, [], "--max-age 1h")
       == refusal("art.csv:3: artwork \"{second}\" {too_close}")
   })
 }
 
 test "a retyped sensor doesn't lose its reading" with scenarios {
-  with_example(() => {
-    write_file("b.csv", "time,sensor,lux\n2027-03-01T00:10:00Z,East,150\n")
-    expect run_rows([robe_in_timestamps], ["2027-03-01T00:00:00Z,east,0"], "b.csv --max-age 2h")
+  with_command(() => {
+    write_file("b.csv", file_of(readings_header, ["2027-03-01T10:10:00Z,East,150"]))
+    expect run_rows([print_until_noon], ["2027-03-01T10:00:00Z,east,0"], "b.csv --max-age 2h")
       == refusal("b.csv:2: sensor \"East\" {too_close}")
   })
 }
@@ -416,7 +380,7 @@ const too_close = "looks like an earlier one, but differs in its spaces, accents
 test "a worst case of 0 doesn't let a dead sensor cost nothing" with scenarios {
   zero = each("0", "0.000", "00", "-0", "+0", "0e3", "0.0000")
   robe = "Silk robe,east,2027-03-01T00:00:00Z,2027-03-01T02:00:00Z,100,{zero}"
-  with_example(() => {
+  with_command(() => {
     expect run_rows([robe], ["2027-01-01T00:00:00Z,east,50"], "--max-age 2h") == refusal(
       "art.csv:2: worst_case_lux is \"{zero}\", but must be a number from 0.001 to about 9e15, with at most 3 decimal places"
     )
@@ -427,7 +391,7 @@ test "the least worst case is accepted and charged, and a reading or a budget ma
     with scenarios {
   robe = "Silk robe,east,2027-03-01T00:00:00Z,2027-03-01T00:00:02Z,0,0.001"
   readings = ["2027-03-01T00:00:00Z,east,0"]
-  with_example(() => {
+  with_command(() => {
     expect run_rows([robe], readings, "--max-age 2s").exit_code == 0
 
     outcome = run_rows([robe], readings, "--max-age 1s")
@@ -436,14 +400,6 @@ test "the least worst case is accepted and charged, and a reading or a budget ma
       "Silk robe   0.000     0.000    0.001     -0.001            1s  OVER\n"
     )
   })
-}
-
-// The same as run_rows, with these rows in plan.csv.
-fn run_plan(displays: [Str], readings: [Str], rows: [Str], options: Str) -> CommandResult {
-  var text = "sensor,days,from,to,lux\n"
-  for row in rows { text.add("{row}\n") }
-  write_file("plan.csv", text)
-  run_rows(displays, readings, "{options} --plan plan.csv")
 }
 
 test "a forecast says when a piece has to come down, across a change of the clocks" with scenarios {
@@ -461,7 +417,7 @@ test "a forecast says when a piece has to come down, across a change of the cloc
     "east,Tue-Sun,10:00,18:00,50",
   ]
   options = "--max-age 12h --zone America/New_York --as-of 2027-03-02"
-  with_example(() => {
+  with_command(() => {
     outcome = run_plan(displays, readings, rows, options)
     expect outcome.exit_code == 4
     expect outcome.stdout == """
@@ -504,7 +460,7 @@ test "a piece's displays are forecast in order of time, each under its own senso
     "west,Sat,09:30,17:00,30",
   ]
   options = "--max-age 1h --zone Europe/Amsterdam --as-of 2027-05-31"
-  with_example(() => {
+  with_command(() => {
     outcome = run_plan(displays, readings, rows, options)
     expect outcome.exit_code == 4
     expect outcome.stdout == """
@@ -538,7 +494,7 @@ test "a forecast counts a repeated hour twice, and a skipped one never" with sce
     "hall,Sun,01:00,03:00,20",
   ]
   options = "--max-age 1h --zone America/New_York --as-of 2027-03-01T12:00:00Z --exact"
-  with_example(() => {
+  with_command(() => {
     outcome = run_plan(displays, readings, rows, options)
     expect outcome.exit_code == 4
     expect outcome.stdout == """
@@ -563,8 +519,6 @@ test "a forecast counts a repeated hour twice, and a skipped one never" with sce
   })
 }
 
-const robe_for_a_week = "Robe,east,2027-03-01T00:00:00Z,2027-03-08T00:00:00Z,5000,100"
-
 test "a plan needs --as-of and --zone" with scenarios {
   (options, missing) = each(
     ("--zone UTC", "--as-of"),
@@ -572,9 +526,9 @@ test "a plan needs --as-of and --zone" with scenarios {
     ("--as-of 2027-03-01", "--zone"),
     ("", "--as-of and --zone"),
   )
-  with_example(() => {
+  with_command(() => {
     expect run_plan(
-      [robe_for_a_week],
+      [print_until_noon],
       [],
       ["east,Mon-Sun,10:00,18:00,50"],
       "--max-age 1h {options}",
@@ -585,12 +539,12 @@ test "a plan needs --as-of and --zone" with scenarios {
 test "a bad plan is named with its line, and there's no report" with scenarios {
   options = "--max-age 1h --zone UTC --as-of 2027-03-01"
   misspelled = ["east,Mon-Sun,00:00,24:00,0", "eats,Tue-Sun,10:00,18:00,50"]
-  with_example(() => {
-    expect run_plan([robe_for_a_week], [], misspelled, options)
+  with_command(() => {
+    expect run_plan([print_until_noon], [], misspelled, options)
       == refusal(`plan.csv:3: no artwork has the sensor "eats"`)
-    expect run_plan([robe_for_a_week], [], ["east,Fri,22:00,02:00,50"], options)
+    expect run_plan([print_until_noon], [], ["east,Fri,22:00,02:00,50"], options)
       == refusal("plan.csv:2: to has to be later than from, on the same day")
-    expect run_rows([robe_for_a_week], [], "{options} --plan gone.csv")
+    expect run_rows([print_until_noon], [], "{options} --plan gone.csv")
       == refusal("gone.csv: no such file or folder")
   })
 }
@@ -607,7 +561,7 @@ test "time with no plan costs the worst case, and the plan's dark hours don't ex
     "hall,Tue,10:00,18:00,30",
   ]
   options = "--max-age 1h --zone UTC --as-of 2027-03-01"
-  with_example(() => {
+  with_command(() => {
     outcome = run_plan(displays, [], rows, options)
     expect outcome.exit_code == 1
     expect outcome.stdout == """
@@ -657,7 +611,7 @@ test "a plan is too hopeful if the last 7 days measured more in total" with scen
     "west,Mon-Sun,10:00,18:00,50",
   ]
   options = "--max-age 8h --zone UTC --as-of 2027-03-10"
-  with_example(() => {
+  with_command(() => {
     outcome = run_plan(displays, readings, rows, options)
     expect outcome.exit_code == 0
     expect outcome.stdout == """
@@ -687,7 +641,7 @@ test "a plan is too hopeful if the last 7 days measured more in total" with scen
 
 test "a forecast can begin on the first day that can be written" with scenarios {
   options = "--max-age 1h --zone UTC --as-of 0000-01-01T00:00:00Z"
-  with_example(() => {
+  with_command(() => {
     outcome = run_plan(["Print,hall,0000-01-01,0000-01-01,1,1"], [], [], options)
     expect outcome.exit_code == 4 and outcome.stdout.contains("  0000-01-01T01:00:00Z\n")
   })
@@ -745,7 +699,7 @@ test "if the light goes as forecast, a piece is within budget until it's due dow
   options = "--max-age 15m --zone {name}"
   whole: Text = "Print,hall,{start},{end},{allowed},40"
   rows = lamps.map(lamp => lamp.row())
-  with_example(() => {
+  with_command(() => {
     outcome = run_plan([whole], [], rows.map(row => row[..]), "{options} --as-of {start}")
     expect outcome.exit_code == 4
     row = outcome.stdout.lines().last_where(line => line.starts_with("Print ")) else ""
@@ -764,10 +718,10 @@ test "if the light goes as forecast, a piece is within budget until it's due dow
 test "a plan never changes what's been charged, or the warnings about it" with scenarios {
   lux = each(0, 5000)
   command = "artworks.csv readings.csv --max-age 2h --zone UTC --as-of 2027-01-04T16:00:00Z"
-  var rows = "sensor,days,from,to,lux\n"
-  for sensor in ["east", "west", "vault"] { rows.add("{sensor},Mon-Sun,00:00,24:00,{lux}\n") }
+  all_week = "Mon-Sun,00:00,24:00,{lux}"
+  rows: [Str] = ["east,{all_week}", "west,{all_week}", "vault,{all_week}"]
   with_example(() => {
-    write_file("plan.csv", rows)
+    write_file("plan.csv", file_of(plan_header, rows))
     (charges, some(problems)) =
       run_command(command).stdout.cut_text("\nWarnings\n") else panic("the example has warnings")
     planned = run_command("{command} --plan plan.csv").stdout
@@ -785,7 +739,7 @@ test "a clock time has the offset of its own season" with scenarios {
     "2027-07-15T10:00:00,hall,40",
     "2027-01-15T10:00:00,hall,40",
   ]
-  with_example(() => {
+  with_command(() => {
     outcome = run_rows(displays, readings, "--max-age 2h --zone America/New_York")
     expect outcome.exit_code == 0
     expect outcome.stdout == """
@@ -813,8 +767,8 @@ test "one sensor may mix clock times with timestamps, and warnings are in UTC" w
     "2027-04-30T21:00:00-04:00,east,35",
     "2027-05-01 11:00:00,east,70",
   ]
-  with_example(() => {
-    write_file("b.csv", "time,sensor,lux\n{more.join("\n")}\n")
+  with_command(() => {
+    write_file("b.csv", file_of(readings_header, more))
     outcome = run_rows(displays, readings, "b.csv --max-age 1h --zone Asia/Tokyo")
     expect outcome.exit_code == 0
     expect outcome.stdout == """
@@ -845,7 +799,7 @@ test "clock times count in the forecast and its warnings" with scenarios {
     "hall,Mon-Sun,10:00,18:00,50",
   ]
   options = "--max-age 12h --zone Europe/Paris --as-of 2027-06-07"
-  with_example(() => {
+  with_command(() => {
     outcome = run_plan(displays, readings, rows, options)
     expect outcome.exit_code == 4
     expect outcome.stdout == """
@@ -871,12 +825,10 @@ test "clock times count in the forecast and its warnings" with scenarios {
   })
 }
 
-const robe_until_noon = "Silk robe,east,2027-03-01T10:00:00Z,2027-03-01T12:00:00Z,400,50"
-
 test "a clock time needs --zone" with scenarios {
   readings = ["2027-03-01T10:00:00Z,east,50", "2027-03-01 11:00:00,east,50"]
-  with_example(() => {
-    expect run_rows([robe_until_noon], readings, "--max-age 2h")
+  with_command(() => {
+    expect run_rows([print_until_noon], readings, "--max-age 2h")
       == refusal(`log.csv:3: time is "2027-03-01 11:00:00", but has no Z or offset, so give --zone`)
   })
 }
@@ -884,8 +836,8 @@ test "a clock time needs --zone" with scenarios {
 test "a clock time needs a date and whole seconds" with scenarios {
   at = each("2027-03-01", "2027-03-01 11:00", "2027-03-01 11:00:00.5")
   readings = ["2027-03-01 10:00:00,east,50", "{at},east,0"]
-  with_example(() => {
-    expect run_rows([robe_until_noon], readings.map(row => row[..]), "--max-age 2h --zone UTC")
+  with_command(() => {
+    expect run_rows([print_until_noon], readings.map(row => row[..]), "--max-age 2h --zone UTC")
       == refusal(
         "log.csv:3: time is \"{at}\", but must be a time in whole seconds, such as 2027-03-01 09:30:00 or 2027-03-01T09:30:00Z"
       )
@@ -895,12 +847,12 @@ test "a clock time needs a date and whole seconds" with scenarios {
 test "only a reading may leave off its zone" with scenarios {
   (at, options) = ("2027-03-01T10:00:00", "--max-age 2h --zone UTC")
   form = "a date, or a time in whole seconds with a zone"
-  with_example(() => {
+  with_command(() => {
     expect run_rows(["Silk robe,east,{at},2027-03-01T12:00:00Z,400,50"], ["{at}Z,east,50"], options)
       == refusal("art.csv:2: from is \"{at}\", but must be {form}, such as 2027-03-01T09:30:00Z")
     expect run_rows(["Silk robe,east,2027-03-01,{at},400,50"], [], options)
       == refusal("art.csv:2: to is \"{at}\", but must be {form}, such as 2027-03-01T09:30:00Z")
-    expect run_rows([robe_until_noon], [], "{options} --as-of {at}")
+    expect run_rows([print_until_noon], [], "{options} --as-of {at}")
       == refusal("--as-of: must be {form} (see --help)")
   })
 }
@@ -910,7 +862,7 @@ test "a dark reading in the repeated hour isn't guessed at, since that could cha
   robe = "Silk robe,east,2027-11-07T01:00:00-05:00,2027-11-07T02:00:00-05:00,30,50"
   (first, second) = ("2027-11-07T01:00:00-04:00", "2027-11-07T01:00:00-05:00")
   options = "--max-age 1h --zone America/New_York"
-  with_example(() => {
+  with_command(() => {
     expect run_rows([robe], ["2027-11-07 01:00:00,{each("east", "unused")},0"], options) == refusal(
       "log.csv:2: time is \"2027-11-07 01:00:00\", but the clocks show that time twice, so write {first} for the first, or {second} for the second"
     )
@@ -920,9 +872,9 @@ test "a dark reading in the repeated hour isn't guessed at, since that could cha
 }
 
 test "a time that the clocks skip is refused" with scenarios {
-  with_example(() => {
+  with_command(() => {
     expect run_rows(
-      [robe_until_noon],
+      [print_until_noon],
       ["2027-03-14 02:30:00,east,0"],
       "--max-age 1h --zone America/New_York",
     )
@@ -935,69 +887,64 @@ test "a time that the clocks skip is refused" with scenarios {
 const line_break =
   "a cell holds a line feed or a carriage return, so check the quotes, or put the cell on one line"
 
-const print_until_noon = "Print,east,2027-03-01T10:00:00Z,2027-03-01T12:00:00Z,100,200"
-
 test "ditto marks in three columns don't hide a piece, a reading or a row of the plan"
     with scenarios {
   artworks = [
-    "artwork,sensor,from,to,budget_lux_hours,worst_case_lux,room,medium,lender",
     "Map,east,2027-03-01,2027-03-01,5000,50,Hall,paper,Lee",
     `Print,east,2027-03-01,2027-03-01,5000,50,",","`,
     `Fan,east,2027-03-01,2027-03-01,100,50,",","`,
   ]
   readings = [
-    "time,sensor,lux,room,meter,by",
     "2027-03-01T10:00:00Z,east,0,Hall,M1,Ann",
     `2027-03-01T10:15:00Z,east,0,",","`,
     `2027-03-01T10:30:00Z,east,150,",","`,
   ]
   rows = [
-    "sensor,days,from,to,lux,room,lamp,by",
     "east,Mon-Sun,00:00,24:00,0,Hall,LED,Ann",
     `east,Sat-Sun,10:00,18:00,30,",","`,
     `east,Mon-Fri,10:00,18:00,150,",","`,
   ]
-  (lines, operands) = each(
-    (artworks, "ditto.csv log.csv"),
-    (readings, "art.csv ditto.csv"),
-    (rows, "art.csv log.csv --as-of 2027-02-28 --plan ditto.csv"),
+  (text, operands) = each(
+    (file_of("{artworks_header},room,medium,lender", artworks), "ditto.csv log.csv"),
+    (file_of("{readings_header},room,meter,by", readings), "art.csv ditto.csv"),
+    (
+      file_of("{plan_header},room,lamp,by", rows),
+      "art.csv log.csv --as-of 2027-02-28 --plan ditto.csv",
+    ),
   )
   options = "--max-age 2h --zone UTC"
-  with_example(() => {
+  with_command(() => {
     expect run_rows([print_until_noon], [], options).exit_code == 1
-    write_file("ditto.csv", lines.join("\n") + "\n")
+    write_file("ditto.csv", text)
     expect run_command("{operands} {options}") == refusal("ditto.csv:3: {line_break}")
   })
 }
 
 test "a real note of two lines is refused too" with scenarios {
   rows = [
-    "sensor,days,from,to,lux,note",
     "east,Mon-Sun,00:00,24:00,0,closed",
     "east,Mon-Fri,10:00,18:00,150,\"new lamps\nfrom March\"",
   ]
   options = "--max-age 2h --zone UTC --as-of 2027-02-28 --plan plan.csv"
-  with_example(() => {
-    write_file("plan.csv", rows.join("\n") + "\n")
+  with_command(() => {
+    write_file("plan.csv", file_of("{plan_header},note", rows))
     expect run_rows([print_until_noon], [], options) == refusal("plan.csv:3: {line_break}")
   })
 }
 
 test "quoted commas, doubled quotes and Windows line endings work" with scenarios {
   artworks = [
-    "artwork,sensor,from,to,budget_lux_hours,worst_case_lux,room,medium,lender",
     `Αθήνα,7,2027-03-01T10:00:00Z,2027-03-01T12:00:00Z,100,200,"Hall, north","ink, 12"" wide",Lee`,
     `Hall,hall,2027-03-01T10:00:00Z,2027-03-01T12:00:00Z,100,200,"""","""",""""`,
   ]
   readings = [
-    "time,sensor,lux",
     "2027-03-01T10:00:00Z,7,0",
     "2027-03-01T10:30:00Z,7,150",
     "2027-03-01T10:00:00Z,hall,50",
   ]
-  with_example(() => {
-    write_file("art.csv", artworks.join("\r\n") + "\r\n")
-    write_file("log.csv", readings.join("\n") + "\n")
+  with_command(() => {
+    write_file("art.csv", file_of("{artworks_header},room,medium,lender", artworks, "\r\n"))
+    write_file("log.csv", file_of(readings_header, readings))
     outcome = run_command("art.csv log.csv --max-age 2h")
     expect outcome.exit_code == 1
     expect outcome.stdout == """
@@ -1017,7 +964,7 @@ test "a sensor that the artworks spell in another way doesn't lose all its readi
     with scenarios {
   print = "Print,East,2027-03-01,2027-03-01,1500,50"
   options = "--max-age 24h --zone UTC"
-  with_example(() => {
+  with_command(() => {
     expect run_rows([print], ["2027-03-01T00:00:00Z,east,500"], options)
       == refusal("log.csv:2: sensor \"east\" {too_close}")
     expect run_rows([print], ["2027-03-01T00:00:00Z,East,500"], options).exit_code == 1
@@ -1037,8 +984,8 @@ test "a mistyped sensor's readings aren't dropped without a word" with scenarios
     "2027-03-01T11:00:00Z,attic,5",
   ]
   options = "b.csv --max-age 2h --zone UTC --as-of 2027-03-01"
-  with_example(() => {
-    write_file("b.csv", "time,sensor,lux\n{more.join("\n")}\n")
+  with_command(() => {
+    write_file("b.csv", file_of(readings_header, more))
     outcome = run_plan(displays, readings, ["east,Mon-Sun,00:00,24:00,0"], options)
     expect outcome.exit_code == 0
     expect outcome.stdout == """
@@ -1074,7 +1021,7 @@ test "unused sensors are listed by their code points, and an artwork's name does
   unused = ["10", "9", "Print", "a", "a b", "ab", "z", "é", "\u{ff5a}", "\u{20000}"]
   readings = unused.reversed().map(sensor => "2027-03-01T10:00:00Z,{sensor},0")
   lines = unused.map(sensor => "- Sensor {sensor} has readings, but no artwork uses it\n")
-  with_example(() => {
+  with_command(() => {
     outcome = run_rows([print_until_noon], readings.map(row => row[..]), "--max-age 2h")
     expect outcome.stdout.ends_with("east has no readings at all\n{lines.join("")}")
   })
@@ -1087,7 +1034,7 @@ test "a control character in a name doesn't lose a reading, or give a second bud
     "Robe,east,2027-03-01,2027-03-01,1500,50",
     "Robe\u{2},east,2027-03-02,2027-03-02,1500,50",
   ]
-  with_example(() => {
+  with_command(() => {
     expect run_rows([print_until_noon], readings, "--max-age 2h")
       == refusal(`log.csv:3: sensor "east\x00" ` + too_close)
     expect run_rows(robes, [], "--max-age 2h --zone UTC")
@@ -1101,7 +1048,7 @@ test "a ditto mark isn't taken for a piece or a sensor" with scenarios {
   (robe, day_two) = ("Robe,east,2027-03-01,2027-03-01,1500,50", "2027-03-02,2027-03-02,1500,50")
   readings: [Str] = ["2027-03-01T10:00:00Z,east,0", "2027-03-01T10:30:00Z,{cell},150"]
   options = "--max-age 2h --zone UTC"
-  with_example(() => {
+  with_command(() => {
     expect run_rows([robe, "{cell},east,{day_two}"], [], options)
       == refusal("art.csv:3: artwork {problem}")
     expect run_rows([robe, "Robe,{cell},{day_two}"], [], options)
