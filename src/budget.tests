@@ -1,7 +1,7 @@
 import ./timeline { Reading }
 import ./units { Instant }
 
-fn shown(sensor: Str, from: Instant, until: Instant, worst_case: WorstCase = 100) -> Display {
+pub fn shown(sensor: Str, from: Instant, until: Instant, worst_case: WorstCase = 100) -> Display {
   Display { sensor, period: Period { from, until }, worst_case }
 }
 

@@ -1,11 +1,7 @@
 import zone { Zone }
+import ./budget { shown }
 import ./day_plan { Hours }
 import ./plan { Lighting }
-import ./units { WorstCase }
-
-fn shown(sensor: Str, from: Instant, until: Instant, worst_case: WorstCase = 100) -> Display {
-  Display { sensor, period: Period { from, until }, worst_case }
-}
 
 // The hall is planned at 5 from second 10 to 20, and dark from then to 30. Nothing else is planned.
 fn foresee(displays: [Display], remaining: MilliluxSeconds, cutoff: Instant = 0) -> Forecast {

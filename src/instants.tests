@@ -1,5 +1,6 @@
 import tzdata
 import ./units { seconds_per_day }
+import ./zones { RecentYear, any_zone_name, clock_change, zone_named }
 
 test "a fraction of a second is refused, however many zeros come first" {
   zeros = "0".repeat(each(0..20))
@@ -46,13 +47,11 @@ test "the first and last dates that can be written are whole days in every zone"
     expect day_in(name, "0000-01-01").1 == seconds_per_day
     expect day_in(name, "9999-12-31").1 == seconds_per_day
 
-    museum_zone = tzdata.load(name) else panic("it's in the database")
+    museum_zone = zone_named(name)
     expect museum_zone.next_change(time.Date { year: 9999, month: 12, day: 30 }.start_of_day())
       is none
   }
 }
-
-fn zone_named(name: Str) -> Zone { tzdata.load(name) else panic("it's in the database") }
 
 test "a time is written with the museum's offset, or in UTC if that can't be done" {
   (name, utc, written) = each(
@@ -77,8 +76,7 @@ test "the museum's last second can be written after UTC's has passed" {
 type UtcSecond = Int where -62_167_219_200 <= it <= 253_402_300_799
 
 test "a time that's written in any zone reads back as the same second" (at: UtcSecond, pick: u16) {
-  names = tzdata.names()
-  museum = zone_named(names[Int(pick) % names.size])
+  museum = zone_named(any_zone_name(pick))
   expect parse_date_or_timestamp(format_in(museum, at), :end, museum) == at
 }
 
@@ -136,7 +134,6 @@ test "just the times that the clocks skip or repeat need an offset" {
   expect format(parse_reading_time("2024-11-03 01:30:00-05:00", museum)) == "2024-11-03T06:30:00Z"
 }
 
-type RecentYear = Int where 1980 <= it <= 2100
 type NearbySecond = Int where -7200 <= it <= 7200
 
 // The second is near the year's first or second change of the clocks, if the zone has any.
@@ -146,13 +143,8 @@ test "a logger's time is read as the second that it was written in, unless the c
   is_second_change: Bool,
   shift: NearbySecond,
 ) {
-  names = tzdata.names()
-  museum = zone_named(each("Europe/Dublin", "Australia/Lord_Howe", names[Int(pick) % names.size]))
-  var change = time.Date { year, month: 1, day: 1 }.start_of_day()
-  for _ in 0..(if is_second_change { 2 } else { 1 }) {
-    change = museum.next_change(change) else change
-  }
-
+  museum = zone_named(each("Europe/Dublin", "Australia/Lord_Howe", any_zone_name(pick)))
+  change = clock_change(museum, year, is_second_change)
   at = change + 1s * shift
   written = museum.format("%F %T", at)
 

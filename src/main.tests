@@ -1,11 +1,11 @@
 // These tests run the real main on a simulated machine.
 import time
-import tzdata
 import server/scenarios { CommandResult, run_command, start_command, write_file }
 import ./harness {
   artworks_header, file_of, plan_header, print_until_noon, readings_header, refusal, run_plan,
   run_rows, with_command, with_example,
 }
+import ./zones { RegularYear, any_zone_name, clock_change, zone_named }
 
 // By hand: the watercolor has 40 × 1 + 50 × 1.5 + 55.5 × 2 + 50 × 7/6 + 45 × 11/6 lux-hours, and
 // half an hour at 200. The robe has 30 × 1 + 160 × 2, and five hours at 150.
@@ -239,25 +239,19 @@ test "an evening's light in Los Angeles counts toward that day" with scenarios {
   })
 }
 
-type Year = Int where 2012 <= it <= 2100
 type Days = Int where 0 <= it <= 2
 
 // The days are near the year's first or second change of the clocks, if the zone has any.
 test "a display in dates is charged for every second of those days at the museum, and no other" (
   pick: u16,
-  year: Year,
+  year: RegularYear,
   is_second_change: Bool,
   days_early: Days,
   more_days: Days,
 ) with scenarios {
-  zone_names = tzdata.names()
-  name = each("America/Havana", "Australia/Lord_Howe", zone_names[Int(pick) % zone_names.size])
-  museum = tzdata.load(name) else panic("it's in the database")
-  var change = time.Date { year, month: 1, day: 1 }.start_of_day()
-  for _ in 0..(if is_second_change { 2 } else { 1 }) {
-    change = museum.next_change(change) else change
-  }
-
+  name = each("America/Havana", "Australia/Lord_Howe", any_zone_name(pick))
+  museum = zone_named(name)
+  change = clock_change(museum, year, is_second_change)
   first = museum.to_local(change - 24h * days_early).date
   last = first.plus_days(more_days) else panic("it's long before 9999")
 
@@ -664,18 +658,14 @@ fn Lamp.row(self) -> Text {
 // The display lasts for two days around a change of the clocks, if the zone has any.
 test "if the light goes as forecast, a piece is within budget until it's due down, and then over" (
   pick: u16,
-  year: Year,
+  year: RegularYear,
   is_second_change: Bool,
   drawn: List<Lamp>,
   share: u8,
 ) with scenarios {
-  zone_names = tzdata.names()
-  name = each("America/New_York", "Australia/Lord_Howe", zone_names[Int(pick) % zone_names.size])
-  museum = tzdata.load(name) else panic("it's in the database")
-  var change = time.Date { year, month: 1, day: 1 }.start_of_day()
-  for _ in 0..(if is_second_change { 2 } else { 1 }) {
-    change = museum.next_change(change) else change
-  }
+  name = each("America/New_York", "Australia/Lord_Howe", any_zone_name(pick))
+  museum = zone_named(name)
+  change = clock_change(museum, year, is_second_change)
 
   // Most clocks change early on a Sunday.
   lamps = drawn.filter(lamp => lamp.from < lamp.to) + [Lamp { weekday: 7, from: 6, to: 11, lux: 9 }]

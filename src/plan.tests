@@ -1,6 +1,7 @@
 import time
 import tzdata
 import ./instants
+import ./zones { zone_named }
 
 const every_day = Days.weekly(0, 6)
 
@@ -16,7 +17,7 @@ fn hall(days: Days, from_hour: Int, to_hour: Int, brightness: Millilux) -> Light
 // Returns the hall's planned time and light, in minutes, from the start of one date to the end of
 // another.
 fn minutes(rows: [Lighting], zone_name: Str, from: Str, to: Str) -> (Int, Int) {
-  museum = tzdata.load(zone_name) else panic("it's in the database")
+  museum = zone_named(zone_name)
   period = Period {
     from: instants.parse_date_or_timestamp(from, :start, museum) else panic("it's a date"),
     until: instants.parse_date_or_timestamp(to, :end, museum) else panic("it's a date"),
