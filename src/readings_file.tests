@@ -76,7 +76,7 @@ test "a last line with no line ending is refused, after any earlier mistake" {
   expect hall_readings(["time,sensor,lux\n{row}x\n{row}"]) fails InvalidInput { line: 2, .. }
 }
 
-test "a note of several lines is refused, however many commas it has" {
+test "a note of several lines is refused at its first line" {
   start = "time,sensor,lux,note\n1970-01-01T00:00:00Z,hall,1"
   expect hall_readings(["{start},\"a, b,\nc\"\n"]) fails InvalidInput { line: 2, .. }
   expect hall_readings(["{start},\"a, b,\nc, d\"\n"]) fails InvalidInput { line: 2, .. }

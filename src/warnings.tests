@@ -13,8 +13,8 @@ fn warnings_for(pairs: [(Instant, Millilux)], sensor: Str = "hall") -> List<Text
   find(artwork, sensors, 10)
 }
 
-test "a misspelled sensor is pointed out once" {
-  expect warnings_for([(20, 5)], sensor: "Hall") == ["Print: sensor hall has no readings at all"]
+test "a sensor with no readings is pointed out once, however many displays it has" {
+  expect warnings_for([(20, 5)], sensor: "halls") == ["Print: sensor hall has no readings at all"]
 }
 
 test "a conflict is counted once, and a repeat isn't one" {
