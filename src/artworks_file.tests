@@ -1,5 +1,11 @@
 import ./sheet { InvalidInput }
 
+// What a file means, or none if it's refused.
+pub fn artworks_in(text: Str, museum_zone: Zone?) -> List<Artwork>? {
+  var sensor_names = Names.new()
+  some(parse(text, museum_zone, edit sensor_names)) catch _ { none }
+}
+
 fn parse_text(text: Str) -> List<Artwork> {
   var sensor_names = Names.new()
   parse(text, Zone.new_utc(), edit sensor_names)

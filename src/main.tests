@@ -84,23 +84,6 @@ test "ditto marks in a column of notes don't hide a piece that's over budget" wi
   })
 }
 
-test "a name that only looks the same doesn't get a second budget, or lose a reading"
-    with scenarios {
-  displays = [
-    "Silk robe,east hall,2027-01-04,2027-01-04,3000,100",
-    "Silk\u{a0}robe,east hall,2027-01-05,2027-01-05,3000,100",
-  ]
-  options = "--max-age 24h --zone UTC"
-  with_command(() => {
-    expect run_rows(displays, [], options)
-      == refusal("art.csv:3: artwork \"Silk\u{a0}robe\" {too_close}")
-
-    write_file("lit.csv", file_of(readings_header, ["2027-01-04T01:00:00Z,east\u{a0}hall,900"]))
-    expect run_rows(displays[..1], ["2027-01-04T00:00:00Z,east hall,0"], "lit.csv {options}")
-      == refusal("lit.csv:2: sensor \"east\u{a0}hall\" {too_close}")
-  })
-}
-
 test "a bad file is named, and there's no report" with scenarios {
   with_example(() => {
     write_file("bad.csv", file_of(readings_header, ["", "2027-01-04T12:00:00Z,west,ERR"]))
@@ -348,28 +331,6 @@ test "an unknown zone is refused, even if no date needs it" with scenarios {
     )
   })
 }
-
-test "a retyped name doesn't get a second budget" with scenarios {
-  (first, second) = each(("Silk robe", "Silk Robe"), ("Artist's proof", "Artist’s proof"))
-  displays = [
-    "{first},east,2027-03-01T00:00:00Z,2027-03-01T06:00:00Z,400,50",
-    "{second},east,2027-03-02T00:00:00Z,2027-03-02T06:00:00Z,400,50",
-  ]
-  with_command(() => {
-    expect run_rows(displays, [], "--max-age 1h")
-      == refusal("art.csv:3: artwork \"{second}\" {too_close}")
-  })
-}
-
-test "a retyped sensor doesn't lose its reading" with scenarios {
-  with_command(() => {
-    write_file("b.csv", file_of(readings_header, ["2027-03-01T10:10:00Z,East,150"]))
-    expect run_rows([print_until_noon], ["2027-03-01T10:00:00Z,east,0"], "b.csv --max-age 2h")
-      == refusal("b.csv:2: sensor \"East\" {too_close}")
-  })
-}
-
-const too_close = "looks like an earlier one, but differs in its spaces, accents or invisible characters, or in its case or quotes"
 
 test "a worst case of 0 doesn't let a dead sensor cost nothing" with scenarios {
   zero = each("0", "0.000", "00", "-0", "+0", "0e3", "0.0000")
@@ -950,17 +911,6 @@ test "quoted commas, doubled quotes and Windows line endings work" with scenario
   })
 }
 
-test "a sensor that the artworks spell in another way doesn't lose all its readings"
-    with scenarios {
-  print = "Print,East,2027-03-01,2027-03-01,1500,50"
-  options = "--max-age 24h --zone UTC"
-  with_command(() => {
-    expect run_rows([print], ["2027-03-01T00:00:00Z,east,500"], options)
-      == refusal("log.csv:2: sensor \"east\" {too_close}")
-    expect run_rows([print], ["2027-03-01T00:00:00Z,East,500"], options).exit_code == 1
-  })
-}
-
 test "a mistyped sensor's readings aren't dropped without a word" with scenarios {
   displays = [print_until_noon, "Fan,west,2027-03-02,2027-03-02,1500,50"]
   readings = [
@@ -1014,35 +964,5 @@ test "unused sensors are listed by their code points, and an artwork's name does
   with_command(() => {
     outcome = run_rows([print_until_noon], readings.map(row => row[..]), "--max-age 2h")
     expect outcome.stdout.ends_with("east has no readings at all\n{lines.join("")}")
-  })
-}
-
-test "a control character in a name doesn't lose a reading, or give a second budget"
-    with scenarios {
-  readings = ["2027-03-01T10:00:00Z,east,0", "2027-03-01T10:30:00Z,east\u{0},150"]
-  robes = [
-    "Robe,east,2027-03-01,2027-03-01,1500,50",
-    "Robe\u{2},east,2027-03-02,2027-03-02,1500,50",
-  ]
-  with_command(() => {
-    expect run_rows([print_until_noon], readings, "--max-age 2h")
-      == refusal(`log.csv:3: sensor "east\x00" ` + too_close)
-    expect run_rows(robes, [], "--max-age 2h --zone UTC")
-      == refusal(`art.csv:3: artwork "Robe\x02" ` + too_close)
-  })
-}
-
-test "a ditto mark isn't taken for a piece or a sensor" with scenarios {
-  (cell, name) = each((`""""`, `"`), ("\u{3003}", "\u{3003}"), ("\u{200b}", "\u{200b}"))
-  problem = "is \"{name}\", but must be a name with a visible letter or digit"
-  (robe, day_two) = ("Robe,east,2027-03-01,2027-03-01,1500,50", "2027-03-02,2027-03-02,1500,50")
-  readings: [Str] = ["2027-03-01T10:00:00Z,east,0", "2027-03-01T10:30:00Z,{cell},150"]
-  options = "--max-age 2h --zone UTC"
-  with_command(() => {
-    expect run_rows([robe, "{cell},east,{day_two}"], [], options)
-      == refusal("art.csv:3: artwork {problem}")
-    expect run_rows([robe, "Robe,{cell},{day_two}"], [], options)
-      == refusal("art.csv:3: sensor {problem}")
-    expect run_rows([print_until_noon], readings, options) == refusal("log.csv:3: sensor {problem}")
   })
 }

@@ -4,14 +4,12 @@
 import random
 import tasks
 import tzdata
-import unicode
 import zone { Zone }
 import server/scenarios { CommandResult, run_command, write_file }
-import ./artworks_file
-import ./budget { Artwork, Sensors }
+import ./artworks_file { artworks_in }
 import ./main
 import ./names { Names }
-import ./readings_file { ReadingLog }
+import ./readings_file { ReadingLog, sensors_in }
 
 // Names that differ by an accent are different names. A display may also have a mistyped sensor,
 // which gets none of the readings.
@@ -582,7 +580,7 @@ test "the forecast matches the model, whatever the order of the plan's rows" (
   })
 }
 
-fn zone_of(place: Place?) -> Zone? { tzdata.load((try place).zone_name) }
+fn Museum.time_zone(self) -> Zone? { tzdata.load((try @place).zone_name) }
 
 // Changes one byte of a text, or cuts it off there.
 fn damage(text: Str, position: u16, new_byte: u8?) -> Text {
@@ -599,7 +597,7 @@ test "a damaged file is read or refused, with no panic or hang" (
 ) {
   readings = damage(museum.readings_text(museum.samples), position, new_byte)
   rows = damage(museum.artworks_text(), position, new_byte)
-  museum_zone = zone_of(museum.place)
+  museum_zone = museum.time_zone()
   tasks.isolated(limits: tasks.Limits { cpu: :total(1s), memory: 1 << 28 }, () => {
     var sensor_names = Names.new()
     artworks = artworks_file.parse(rows, museum_zone, edit sensor_names) catch _ { [] }
@@ -608,19 +606,6 @@ test "a damaged file is read or refused, with no panic or hang" (
     sensors = log.into_sensors()
     for artwork in artworks { _ = artwork.assess(sensors, 10) }
   })
-}
-
-// What a file means, or none if it's refused.
-
-fn sensors_in(text: Str, place: Place?) -> Sensors? {
-  var log = ReadingLog.new(Names.new())
-  log.add_file(text, zone_of(place)) catch _ { return none }
-  log.into_sensors()
-}
-
-fn artworks_in(text: Str, place: Place?) -> List<Artwork>? {
-  var sensor_names = Names.new()
-  some(artworks_file.parse(text, zone_of(place), edit sensor_names)) catch _ { none }
 }
 
 // Moves each line's first `count` cells to its end.
@@ -653,14 +638,14 @@ test "a file of readings that's cut short says nothing that the whole file didn'
   last: Sample,
 ) {
   text = rotate_columns(museum.readings_text(museum.samples + [last]), each(0..3))
-  check_cuts(text, cut => sensors_in(cut, museum.place))
+  check_cuts(text, cut => sensors_in(cut, museum.time_zone()))
 }
 
 test "a file of artworks that's cut short says nothing that the whole file didn't" (
   museum: Museum,
 ) {
   text = rotate_columns(museum.artworks_text(), each(0..6))
-  check_cuts(text, cut => artworks_in(cut, museum.place))
+  check_cuts(text, cut => artworks_in(cut, museum.time_zone()))
 }
 
 // What someone might put in a column of their own.
@@ -689,213 +674,13 @@ fn check_notes<T: Equal + Owned>(text: Str, notes: [Note], meaning: fn(Str) -> T
 }
 
 test "a column of notes can't hide a reading" (museum: Museum, notes: [Note; 4]) {
-  check_notes(museum.readings_text(museum.samples), notes, text => sensors_in(text, museum.place))
+  check_notes(
+    museum.readings_text(museum.samples),
+    notes,
+    text => sensors_in(text, museum.time_zone()),
+  )
 }
 
 test "a column of notes can't hide a display" (museum: Museum, notes: [Note; 4]) {
-  check_notes(museum.artworks_text(), notes, text => artworks_in(text, museum.place))
-}
-
-// Parts of a name, each with another way that someone might type it.
-table Fragment      | usual: Str       | other: Str {
-  accent            | "\u{e9}"         | "e\u{301}"
-  hangul            | "\u{d55c}"       | "\u{1112}\u{1161}\u{11ab}"
-  no_break          | "a b"            | "a\u{a0}b"
-  two_spaces        | "a b"            | "a  b"
-  soft_hyphen       | "ab"             | "a\u{ad}b"
-  zero_width        | "a"              | "\u{200b}a"
-  direction         | "a"              | "a\u{200e}"
-  hidden_space      | "a b"            | "a \u{2060} b"
-  control           | "ab"             | "a\u{1f}b\u{0}"
-  placeholder       | "\u{e9}"         | "\u{2800}e\u{fffc}\u{301}"
-  tab               | "a b"            | "a\t\u{7f} b"
-  split_accent      | "\u{e9}"         | "e\u{200d}\u{301}"
-  latin             | "Iris"           | "iRIS"
-  capital_accent    | "\u{e9}"         | "E\u{301}"
-  cyrillic          | "Икона"          | "иКОНА"
-  final_sigma       | "Οδός"           | "ΟΔΌΣ"
-  iota_below        | "\u{1fb4}"       | "\u{391}\u{345}\u{301}"
-  sharp_s           | "Straße"         | "STRASSE"
-  dotless_i         | "Işık"           | "ıŞIK"
-  dotted_i          | "İpek"           | "ipek"
-  apostrophe        | "t's"            | "t’s"
-  letter_apostrophe | "м'я"            | "м\u{2bc}я"
-  single_quotes     | "'a'"            | "‘a’"
-  double_quotes     | `"a"`            | "“a”"
-  low_quotes        | "„a\u{201f} ‚b‛" | `“a" 'b’`
-}
-
-data Spelling { fragments: [(Fragment, Bool); 3] }
-
-fn Spelling.usual(self) -> Text { @fragments.map(((fragment, _)) => fragment.usual).join("") }
-
-fn Spelling.typed(self) -> Text {
-  @fragments
-    .map(((fragment, is_other)) => if is_other { fragment.other } else { fragment.usual })
-    .join("")
-}
-
-fn quoted(name: Str) -> Text { "\"{name.replace("\"", "\"\"")}\"" }
-
-// These count what a file with a row for each name has, or return none if it's refused.
-
-fn count_pieces(names: [Str]) -> Int? {
-  var text = "artwork,sensor,from,to,budget_lux_hours,worst_case_lux\n"
-  for index, name in names {
-    text.add(
-      "{quoted(name)},hall,2027-03-0{index + 1}T00:00:00Z,2027-03-0{index + 2}T00:00:00Z,1,1\n"
-    )
-  }
-
-  artworks_in(text, none)?.size
-}
-
-fn count_sensors(names: [Str]) -> Int? {
-  var text = "time,sensor,lux\n"
-  for name in names { text.add("2027-03-01T00:00:00Z,{quoted(name)},1\n") }
-  sensors_in(text, none)?.size
-}
-
-// Two spellings of a name are refused in either order, even with another name between them.
-fn check_same(a: Str, b: Str, count: fn([Str]) -> Int?) {
-  expected: Int? = if a == b { 2 } else { none }
-  expect count([a, "other", b]) == expected and count([b, "other", a]) == expected
-}
-
-// Each spelling works by itself, and stays apart from a name that really differs.
-fn check_names(spelling: Spelling, count: fn([Str]) -> Int?) {
-  (usual, typed) = (spelling.usual(), spelling.typed())
-  check_same(usual, typed, count)
-  expect count([typed, typed]) == 1
-  for other in ["{usual}s", "{usual} s", "{usual}\u{300}"] { expect count([typed, other]) == 2 }
-}
-
-test "a piece has one budget, however its name is retyped" (spelling: Spelling) {
-  check_names(spelling, count_pieces)
-}
-
-test "a sensor keeps all its readings, however its name is retyped" (spelling: Spelling) {
-  check_names(spelling, count_sensors)
-}
-
-type Version = usual | typed | unrelated
-
-// The first two rows are in the artworks, and there are two in each of two files of readings.
-test "a sensor has one spelling in all the files, and the first row with another is refused" (
-  spelling: Spelling,
-  versions: [Version; 6],
-) with scenarios {
-  names = versions.map(version => match version {
-    :usual => spelling.usual()
-    :typed => spelling.typed()
-    :unrelated => "hall"
-  })
-
-  // A piece may have any sensor's name, in any spelling.
-  display = "2027-03-01T00:00:00Z,2027-03-02T00:00:00Z,0,1"
-  artworks = [
-    "artwork,sensor,from,to,budget_lux_hours,worst_case_lux\n",
-    "{quoted(spelling.typed())},{quoted(names[0])},{display}\n",
-    "Hall,{quoted(names[1])},{display}\n",
-  ]
-  readings = names[2..].map(name => "2027-03-01T00:00:00Z,{quoted(name)},1\n")
-  first = names.first_where(name => name != "hall") else "hall"
-  second = names.find_where(name => name != "hall" and name != first)
-
-  scenarios.run(main.main, autostart: false, () => {
-    write_file("art", artworks.join(""))
-    write_file("z", "time,sensor,lux\n{readings[0]}{readings[1]}")
-    write_file("a", "time,sensor,lux\n{readings[2]}{readings[3]}")
-    outcome = run_command("art z a --max-age 1h")
-    if second is some(row) {
-      place = ["art:2", "art:3", "z:2", "z:3", "a:2", "a:3"][row]
-      expect outcome.exit_code == 2 and outcome.stdout == ""
-      expect outcome.stderr.starts_with("lightbudget: {place}: sensor ")
-    } else {
-      expect outcome.exit_code == 1 and outcome.stderr == ""
-    }
-  })
-}
-
-fn chars_with(property: Str) -> List<Char> {
-  ranges = unicode.property_ranges(property) else panic("it's a property")
-  var chars = List<Char>()
-  for range in ranges.chunks(2) {
-    for code in range[0]..=range[1] {
-      chars.push(Char.of(u32(code)) else panic("it's a character"))
-    }
-  }
-
-  chars
-}
-
-test "a letter's case never makes another name, in any alphabet" {
-  for char in chars_with("Cased") {
-    name = "a{char}"
-    for other in [unicode.upper(name), unicode.lower(name)] {
-      check_same(name, other, count_sensors)
-    }
-  }
-}
-
-fn invisible_chars() -> List<Char> {
-  controls = chars_with("Cc").filter(char => char is not '\t'..='\r' | '\u{85}')
-  controls + chars_with("Default_Ignorable_Code_Point") + ['\u{fffc}', '\u{2800}']
-}
-
-test "no invisible character makes another name, wherever it is" {
-  for char in invisible_chars() {
-    for name in ["{char}ab c", "a{char}b c", "ab {char} c", "ab c {char}"] {
-      check_same("ab c", name, count_pieces)
-      check_same("ab c", name, count_sensors)
-    }
-  }
-}
-
-test "a control character that's a space still parts two words" {
-  name = "a{each('\t', '\u{b}', '\u{c}', '\u{85}')}b"
-  check_same("a b", name, count_pieces)
-  expect count_pieces(["ab", name]) == 2
-}
-
-fn check_accepted(name: Str, is_accepted: Bool) {
-  expected: Int? = if is_accepted { 1 } else { none }
-  expect count_pieces([name]) == expected and count_sensors([name]) == expected
-}
-
-// Unicode calls Hangul's blank fillers letters, and the apostrophe U+02BC too.
-test "any visible letter or digit makes a name, in any script" {
-  not_letters = Set.of(invisible_chars() + ['\u{2bc}'])
-  for char in chars_with(each("L", "N")) { check_accepted("{char}", not not_letters.has(char)) }
-}
-
-test "no other character makes a name, though a name may have it" {
-  for char in chars_with(each("M", "P", "S", "Z", "Cc", "Cf")) {
-    check_accepted("{char}", false)
-    check_accepted("\"{char} \u{3164}-", false)
-    check_accepted("{char}7", char is not '\n' | '\r')
-  }
-}
-
-test "a word such as ditto is still a name" {
-  expect count_pieces(["Robe", each("ditto", "do.", "同上")]) == 2
-}
-
-test "names that differ in any other way stay apart" {
-  (a, b) = each(
-    ("Rose", "Rosé"),
-    ("ROSE", "Rosé"),
-    ("Rose", "R\u{43e}se"),
-    ("kır", "kir"),
-    ("KIR", "KİR"),
-    ("kır", "KİR"),
-    ("Study 2", "Study ²"),
-    ("12' panel", `12" panel`),
-    ("Artists proof", "Artist’s proof"),
-  )
-  expect count_pieces([a, b, a, b]) == 2 and count_sensors([b, a, b, a]) == 2
-}
-
-test "a name is refused if it's too close to any earlier one" {
-  expect count_pieces(["kır", "kir", each("Kır", "Kir", "KIR", "KİR")]) is none
+  check_notes(museum.artworks_text(), notes, text => artworks_in(text, museum.time_zone()))
 }

@@ -1,5 +1,12 @@
 import ./sheet { InvalidInput }
 
+// What a file means, or none if it's refused.
+pub fn sensors_in(text: Str, museum_zone: Zone?) -> Sensors? {
+  var log = ReadingLog.new(Names.new())
+  log.add_file(text, museum_zone) catch _ { return none }
+  log.into_sensors()
+}
+
 fn hall_readings(files: [Str]) -> List<(Int, Int)> {
   var log = ReadingLog.new(Names.new())
   for text in files { log.add_file(text, none) }
