@@ -54,22 +54,6 @@ test "the exit code is 1 however many pieces are over budget, and whichever they
   })
 }
 
-test "a number that was cut short doesn't pass for a dim room" with scenarios {
-  displays = ["Print,hall,2027-01-04,2027-01-04,1000,100"]
-  readings = ["2027-01-04T00:00:00Z,hall,150"]
-  options = "--max-age 24h --zone UTC"
-  problem = "the last line has no line ending, so it may be cut short: check it, and add one"
-  with_command(() => {
-    expect run_rows(displays, readings, options).exit_code == 1
-    expect run_rows(displays, [], options).exit_code == 1
-
-    write_file("cut.csv", file_of(readings_header, readings).trim_suffix("50\n"))
-    expect run_command("art.csv cut.csv {options}") == refusal("cut.csv:2: {problem}")
-    write_file("cut.csv", file_of(artworks_header, displays).trim_suffix("00\n"))
-    expect run_command("cut.csv log.csv {options}") == refusal("cut.csv:2: {problem}")
-  })
-}
-
 test "ditto marks in a column of notes don't hide a piece that's over budget" with scenarios {
   rows = [
     "Print,hall,2027-01-04,2027-01-04,5000,100,Tate",

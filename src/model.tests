@@ -2,14 +2,12 @@
 // with it. Everything happens on a few ticks of a clock, at three sensors, so that readings often
 // collide and straddle a display.
 import random
-import tasks
 import tzdata
 import zone { Zone }
 import server/scenarios { CommandResult, run_command, write_file }
 import ./artworks_file { artworks_in }
 import ./main
-import ./names { Names }
-import ./readings_file { ReadingLog, sensors_in }
+import ./readings_file { sensors_in }
 
 // Names that differ by an accent are different names. A display may also have a mistyped sensor,
 // which gets none of the readings.
@@ -61,7 +59,7 @@ type WorstCase = Brightness where it >= 1
 // How far a budget is above what its piece uses, in thousandths of a lux-hour.
 type Margin = Int where -2 <= it <= 2
 
-data Sample { room: ReadRoom, at: Tick, brightness: Brightness, style: Style }
+pub data Sample { room: ReadRoom, at: Tick, brightness: Brightness, style: Style }
 
 data Stay {
   piece: Piece,
@@ -87,7 +85,7 @@ data Lamp { room: Room, days: LampDays, marks: (Mark, Mark), brightness: Brightn
 // `allowances` is how much of its light to come each piece's budget has room for.
 data Intent { lamps: List<Lamp>, allowances: [Quarters; 3] }
 
-data Museum {
+pub data Museum {
   place: Place?,
   pace: Pace,
   first_stay: Stay,
@@ -178,7 +176,7 @@ fn decimal(thousandths: Int) -> Text {
   "{sign}{thousandths.abs() / 1000}.{(thousandths.abs() % 1000).zero_pad(3)}"
 }
 
-fn Museum.artworks_text(self) -> Text {
+pub fn Museum.artworks_text(self) -> Text {
   var text = "artwork,sensor,from,to,budget_lux_hours,worst_case_lux\n"
   for stay in @stays() {
     from = @boundary(stay.from, stay.style, is_end: false)
@@ -190,7 +188,7 @@ fn Museum.artworks_text(self) -> Text {
   text
 }
 
-fn Museum.readings_text(self, samples: [Sample]) -> Text {
+pub fn Museum.readings_text(self, samples: [Sample]) -> Text {
   var text = "time,sensor,lux\n"
   for sample in samples {
     text.add(
@@ -222,6 +220,8 @@ fn Museum.plan_text(self, lamps: [Lamp]) -> Text {
 
   text
 }
+
+pub fn Museum.time_zone(self) -> Zone? { tzdata.load((try @place).zone_name) }
 
 fn Museum.options(self) -> Text {
   var options = "--max-age {@max_age * @pace.seconds}s"
@@ -578,74 +578,6 @@ test "the forecast matches the model, whatever the order of the plan's rows" (
       expect run_command("art all {museum.options()}") == expected
     }
   })
-}
-
-fn Museum.time_zone(self) -> Zone? { tzdata.load((try @place).zone_name) }
-
-// Changes one byte of a text, or cuts it off there.
-fn damage(text: Str, position: u16, new_byte: u8?) -> Text {
-  var bytes = copy text.bytes
-  index = Int(position) % bytes.size
-  if new_byte is some(byte) { bytes[index] = byte } else { bytes.truncate(index) }
-  bytes.utf8_lossy()
-}
-
-test "a damaged file is read or refused, with no panic or hang" (
-  museum: Museum,
-  position: u16,
-  new_byte: u8?,
-) {
-  readings = damage(museum.readings_text(museum.samples), position, new_byte)
-  rows = damage(museum.artworks_text(), position, new_byte)
-  museum_zone = museum.time_zone()
-  tasks.isolated(limits: tasks.Limits { cpu: :total(1s), memory: 1 << 28 }, () => {
-    var sensor_names = Names.new()
-    artworks = artworks_file.parse(rows, museum_zone, edit sensor_names) catch _ { [] }
-    var log = ReadingLog.new(sensor_names)
-    log.add_file(readings, museum_zone) catch _ {}
-    sensors = log.into_sensors()
-    for artwork in artworks { _ = artwork.assess(sensors, 10) }
-  })
-}
-
-// Moves each line's first `count` cells to its end.
-fn rotate_columns(text: Str, count: Int) -> Text {
-  var rotated = ""
-  for line in text.lines() {
-    cells = line.split(',').list()
-    rotated.add((cells[count..] + cells[..count]).join(",") + "\n")
-  }
-
-  rotated
-}
-
-// Cuts a file at each byte of its last row. What's left has to be refused, or mean the same as the
-// file does with all of that row or none of it.
-fn check_cuts<T: Equal + Owned>(text: Str, meaning: fn(Str) -> T?) {
-  start = (text.trim_end().find_last('\n') else panic("there's a header and a row")) + 1
-  whole = meaning(text)
-  without_row = meaning(text[..start])
-  expect whole is not none
-  for end in start..text.size {
-    // A cut inside a character isn't UTF-8, so it's refused before it's parsed.
-    left = meaning(text.bytes[..end].utf8() else continue)
-    expect left is none or left == whole or left == without_row
-  }
-}
-
-test "a file of readings that's cut short says nothing that the whole file didn't" (
-  museum: Museum,
-  last: Sample,
-) {
-  text = rotate_columns(museum.readings_text(museum.samples + [last]), each(0..3))
-  check_cuts(text, cut => sensors_in(cut, museum.time_zone()))
-}
-
-test "a file of artworks that's cut short says nothing that the whole file didn't" (
-  museum: Museum,
-) {
-  text = rotate_columns(museum.artworks_text(), each(0..6))
-  check_cuts(text, cut => artworks_in(cut, museum.time_zone()))
 }
 
 // What someone might put in a column of their own.
