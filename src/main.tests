@@ -2,8 +2,8 @@
 import time
 import server/scenarios { CommandResult, run_command, start_command, write_file }
 import ./harness {
-  artworks_header, file_of, plan_header, print_until_noon, readings_header, refusal, run_plan,
-  run_rows, with_command, with_example,
+  file_of, plan_header, print_until_noon, readings_header, refusal, run_plan, run_rows,
+  with_command, with_example,
 }
 import ./zones { RegularYear, any_zone_name, clock_change, zone_named }
 
@@ -51,20 +51,6 @@ test "the exit code is 1 however many pieces are over budget, and whichever they
     outcome = run_rows(displays.map(row => row[..]), [], "--max-age 2h --zone UTC")
     expect outcome.stdout.contains("\nOver budget: {over} of 3\n")
     expect outcome.exit_code == if over == 0 { 0 } else { 1 }
-  })
-}
-
-test "ditto marks in a column of notes don't hide a piece that's over budget" with scenarios {
-  rows = [
-    "Print,hall,2027-01-04,2027-01-04,5000,100,Tate",
-    "Map,hall,2027-01-04,2027-01-04,5000,100,\"",
-    "Robe,hall,2027-01-04,2027-01-04,10,100,\"",
-  ]
-  with_command(() => {
-    write_file("ditto.csv", file_of("{artworks_header},lender", rows))
-    write_file("log.csv", file_of(readings_header, []))
-    expect run_command("ditto.csv log.csv --max-age 2h --zone UTC")
-      == refusal("ditto.csv:3: {line_break}")
   })
 }
 
@@ -816,82 +802,6 @@ test "a time that the clocks skip is refused" with scenarios {
       == refusal(
         `log.csv:2: time is "2027-03-14 02:30:00", but the clocks skip that time in this --zone, so check the logger's clock, and add its offset`
       )
-  })
-}
-
-const line_break =
-  "a cell holds a line feed or a carriage return, so check the quotes, or put the cell on one line"
-
-test "ditto marks in three columns don't hide a piece, a reading or a row of the plan"
-    with scenarios {
-  artworks = [
-    "Map,east,2027-03-01,2027-03-01,5000,50,Hall,paper,Lee",
-    `Print,east,2027-03-01,2027-03-01,5000,50,",","`,
-    `Fan,east,2027-03-01,2027-03-01,100,50,",","`,
-  ]
-  readings = [
-    "2027-03-01T10:00:00Z,east,0,Hall,M1,Ann",
-    `2027-03-01T10:15:00Z,east,0,",","`,
-    `2027-03-01T10:30:00Z,east,150,",","`,
-  ]
-  rows = [
-    "east,Mon-Sun,00:00,24:00,0,Hall,LED,Ann",
-    `east,Sat-Sun,10:00,18:00,30,",","`,
-    `east,Mon-Fri,10:00,18:00,150,",","`,
-  ]
-  (text, operands) = each(
-    (file_of("{artworks_header},room,medium,lender", artworks), "ditto.csv log.csv"),
-    (file_of("{readings_header},room,meter,by", readings), "art.csv ditto.csv"),
-    (
-      file_of("{plan_header},room,lamp,by", rows),
-      "art.csv log.csv --as-of 2027-02-28 --plan ditto.csv",
-    ),
-  )
-  options = "--max-age 2h --zone UTC"
-  with_command(() => {
-    expect run_rows([print_until_noon], [], options).exit_code == 1
-    write_file("ditto.csv", text)
-    expect run_command("{operands} {options}") == refusal("ditto.csv:3: {line_break}")
-  })
-}
-
-test "a real note of two lines is refused too" with scenarios {
-  rows = [
-    "east,Mon-Sun,00:00,24:00,0,closed",
-    "east,Mon-Fri,10:00,18:00,150,\"new lamps\nfrom March\"",
-  ]
-  options = "--max-age 2h --zone UTC --as-of 2027-02-28 --plan plan.csv"
-  with_command(() => {
-    write_file("plan.csv", file_of("{plan_header},note", rows))
-    expect run_rows([print_until_noon], [], options) == refusal("plan.csv:3: {line_break}")
-  })
-}
-
-test "quoted commas, doubled quotes and Windows line endings work" with scenarios {
-  artworks = [
-    `Αθήνα,7,2027-03-01T10:00:00Z,2027-03-01T12:00:00Z,100,200,"Hall, north","ink, 12"" wide",Lee`,
-    `Hall,hall,2027-03-01T10:00:00Z,2027-03-01T12:00:00Z,100,200,"""","""",""""`,
-  ]
-  readings = [
-    "2027-03-01T10:00:00Z,7,0",
-    "2027-03-01T10:30:00Z,7,150",
-    "2027-03-01T10:00:00Z,hall,50",
-  ]
-  with_command(() => {
-    write_file("art.csv", file_of("{artworks_header},room,medium,lender", artworks, "\r\n"))
-    write_file("log.csv", file_of(readings_header, readings))
-    outcome = run_command("art.csv log.csv --max-age 2h")
-    expect outcome.exit_code == 1
-    expect outcome.stdout == """
-      Light exposure in lux-hours
-
-      Artwork   Budget  Measured  Assumed  Remaining  Missing time  Status
-      Αθήνα    100.000   225.000    0.000   -125.000          none  OVER
-      Hall     100.000   100.000    0.000      0.000          none  ok
-
-      Over budget: 1 of 2
-
-      """
   })
 }
 

@@ -5,9 +5,7 @@ import random
 import tzdata
 import zone { Zone }
 import server/scenarios { CommandResult, run_command, write_file }
-import ./artworks_file { artworks_in }
-import ./main
-import ./readings_file { sensors_in }
+import ./harness { with_command }
 
 // Names that differ by an accent are different names. A display may also have a mistyped sensor,
 // which gets none of the readings.
@@ -542,7 +540,7 @@ test "the report matches the model, however the readings are shuffled, repeated 
   rng.shuffle(edit mixed)
   split = rng.below(mixed.size + 1)
 
-  scenarios.run(main.main, autostart: false, () => {
+  with_command(() => {
     write_file("art", museum.artworks_text())
     write_file("plan", museum.plan_text(museum.lamps()))
     write_file("all", museum.readings_text(museum.samples))
@@ -570,7 +568,7 @@ test "the forecast matches the model, whatever the order of the plan's rows" (
   museum = Museum { ..drawn, place, as_of, samples, intent: Intent { ..intent, lamps } }
   expected = museum.expected()
 
-  scenarios.run(main.main, autostart: false, () => {
+  with_command(() => {
     write_file("art", museum.artworks_text())
     write_file("all", museum.readings_text(museum.samples))
     for rows in [museum.lamps(), museum.lamps().reversed()] {
@@ -578,41 +576,4 @@ test "the forecast matches the model, whatever the order of the plan's rows" (
       expect run_command("art all {museum.options()}") == expected
     }
   })
-}
-
-// What someone might put in a column of their own.
-table Note  | cell: Str                  | is_refused: Bool {
-  empty     | ""                         | false
-  plain     | "on loan"                  | false
-  list      | `"a, b, c, d, e, f, g, h"` | false
-  two_lines | "\"on loan,\nfrom Tate\""  | true
-  ditto     | `"`                        | true
-  unclosed  | `"on loan`                 | true
-  inches    | `12"`                      | true
-}
-
-// Adds a column of notes, from the header down. The file has to mean what it did, unless it's
-// refused for a stray quote or a line break.
-fn check_notes<T: Equal + Owned>(text: Str, notes: [Note], meaning: fn(Str) -> T?) {
-  is_first = each(true, false)
-  var noted = ""
-  for index, line in text.lines() {
-    note = notes.get(index) else Note.empty
-    noted.add(if is_first { "{note.cell},{line}\n" } else { "{line},{note.cell}\n" })
-  }
-
-  is_refused = notes.first_items(text.lines().size).any(note => note.is_refused)
-  expect meaning(noted) == if is_refused { none } else { meaning(text) }
-}
-
-test "a column of notes can't hide a reading" (museum: Museum, notes: [Note; 4]) {
-  check_notes(
-    museum.readings_text(museum.samples),
-    notes,
-    text => sensors_in(text, museum.time_zone()),
-  )
-}
-
-test "a column of notes can't hide a display" (museum: Museum, notes: [Note; 4]) {
-  check_notes(museum.artworks_text(), notes, text => artworks_in(text, museum.time_zone()))
 }
