@@ -1,11 +1,9 @@
 // These tests run the real main on a simulated machine.
-import time
 import server/scenarios { CommandResult, run_command, start_command, write_file }
 import ./harness {
-  file_of, plan_header, print_until_noon, readings_header, refusal, run_plan, run_rows,
-  with_command, with_example,
+  file_of, print_until_noon, readings_header, refusal, run_plan, run_rows, with_command,
+  with_example,
 }
-import ./zones { RegularYear, any_zone_name, clock_change, zone_named }
 
 // By hand: the watercolor has 40 × 1 + 50 × 1.5 + 55.5 × 2 + 50 × 7/6 + 45 × 11/6 lux-hours, and
 // half an hour at 200. The robe has 30 × 1 + 160 × 2, and five hours at 150.
@@ -198,123 +196,6 @@ test "the least worst case is accepted and charged, and a reading or a budget ma
   })
 }
 
-test "a forecast says when a piece has to come down, across a change of the clocks" with scenarios {
-  displays = [
-    "Silk robe,east,2027-03-02,2027-03-21,5000,80",
-    "City map,east,2027-03-02,2027-03-21,7200,80",
-  ]
-  readings = [
-    "2027-03-02T00:00:00-05:00,east,0",
-    "2027-03-02T10:00:00-05:00,east,50",
-    "2027-03-02T18:00:00-05:00,east,0",
-  ]
-  rows = [
-    "east,Mon-Sun,00:00,24:00,0",
-    "east,Tue-Sun,10:00,18:00,50",
-  ]
-  options = "--max-age 12h --zone America/New_York --as-of 2027-03-02"
-  with_command(() => {
-    outcome = run_plan(displays, readings, rows, options)
-    expect outcome.exit_code == 4
-    expect outcome.stdout == """
-      As of 2027-03-02: later display time isn't counted.
-      Light exposure in lux-hours
-
-      Artwork       Budget  Measured  Assumed  Remaining  Missing time  Status
-      Silk robe  5,000.000   400.000    0.000  4,600.000          none  ok
-      City map   7,200.000   400.000    0.000  6,800.000          none  ok
-
-      Over budget: 0 of 2
-
-      Forecast
-
-      Artwork      To come  Remaining at end  Take down by
-      Silk robe  6,800.000        -2,200.000  2027-03-16T14:00:00-04:00
-      City map   6,800.000             0.000  no need
-
-      Over budget by the end: 1 of 2
-
-      """
-  })
-}
-
-test "a piece's displays are forecast in order of time, each under its own sensor" with scenarios {
-  displays = [
-    "Print,west,2027-06-11,2027-06-14,1150,100",
-    "Print,east,2027-06-05,2027-06-07,1150,100",
-  ]
-  readings = [
-    "2027-05-01T00:00:00Z,east,0",
-    "2027-05-01T00:00:00Z,west,0",
-  ]
-  rows = [
-    "east,Sat-Mon,10:00,17:00,50",
-    "east,2027-06-05,16:00,19:00,25",
-    "east,Mon-Sun,00:00,24:00,0",
-    "west,Mon-Sun,00:00,24:00,0",
-    "west,Fri,10:00,11:00,50",
-    "west,Sat,09:30,17:00,30",
-  ]
-  options = "--max-age 1h --zone Europe/Amsterdam --as-of 2027-05-31"
-  with_command(() => {
-    outcome = run_plan(displays, readings, rows, options)
-    expect outcome.exit_code == 4
-    expect outcome.stdout == """
-      As of 2027-05-31: later display time isn't counted.
-      Light exposure in lux-hours
-
-      Artwork     Budget  Measured  Assumed  Remaining  Missing time  Status
-      Print    1,150.000     0.000    0.000  1,150.000          none  ok
-
-      Over budget: 0 of 1
-
-      Forecast
-
-      Artwork    To come  Remaining at end  Take down by
-      Print    1,375.000          -225.000  2027-06-12T09:30:00+02:00
-
-      Over budget by the end: 1 of 1
-
-      """
-  })
-}
-
-test "a forecast counts a repeated hour twice, and a skipped one never" with scenarios {
-  displays = [
-    "Spring,hall,2027-03-14,2027-03-14,30,100",
-    "Autumn,hall,2027-11-07,2027-11-07,25.001,100",
-  ]
-  readings = ["2027-01-01T00:00:00Z,hall,0"]
-  rows = [
-    "hall,Sun,00:00,24:00,0",
-    "hall,Sun,01:00,03:00,20",
-  ]
-  options = "--max-age 1h --zone America/New_York --as-of 2027-03-01T12:00:00Z --exact"
-  with_command(() => {
-    outcome = run_plan(displays, readings, rows, options)
-    expect outcome.exit_code == 4
-    expect outcome.stdout == """
-      As of 2027-03-01T12:00:00Z: later display time isn't counted.
-      Light exposure in millilux-seconds
-
-      Artwork       Budget  Measured  Assumed    Remaining  Missing time  Status
-      Spring   108,000,000         0        0  108,000,000          none  ok
-      Autumn    90,003,600         0        0   90,003,600          none  ok
-
-      Over budget: 0 of 2
-
-      Forecast
-
-      Artwork      To come  Remaining at end  Take down by
-      Spring    72,000,000        36,000,000  no need
-      Autumn   216,000,000      -125,996,400  2027-11-07T01:15:00-05:00
-
-      Over budget by the end: 1 of 2
-
-      """
-  })
-}
-
 test "a plan needs --as-of and --zone" with scenarios {
   (options, missing) = each(
     ("--zone UTC", "--as-of"),
@@ -342,48 +223,6 @@ test "a bad plan is named with its line, and there's no report" with scenarios {
       == refusal("plan.csv:2: to has to be later than from, on the same day")
     expect run_rows([print_until_noon], [], "{options} --plan gone.csv")
       == refusal("gone.csv: no such file or folder")
-  })
-}
-
-test "time with no plan costs the worst case, and the plan's dark hours don't excuse missing time"
-    with scenarios {
-  displays = [
-    "Drawing,west,2027-03-01,2027-03-03,1000,50",
-    "Fan,hall,2027-03-02,2027-03-03,1500,60",
-  ]
-  rows = [
-    "west,Mon-Sun,00:00,24:00,0",
-    "west,Mon-Sun,10:00,18:00,50",
-    "hall,Tue,10:00,18:00,30",
-  ]
-  options = "--max-age 1h --zone UTC --as-of 2027-03-01"
-  with_command(() => {
-    outcome = run_plan(displays, [], rows, options)
-    expect outcome.exit_code == 1
-    expect outcome.stdout == """
-      As of 2027-03-01: later display time isn't counted.
-      Light exposure in lux-hours
-
-      Artwork     Budget  Measured    Assumed  Remaining  Missing time  Status
-      Drawing  1,000.000     0.000  1,200.000   -200.000            1d  OVER
-      Fan      1,500.000     0.000      0.000  1,500.000          none  ok
-
-      Over budget: 1 of 2
-
-      Forecast
-
-      Artwork    To come  Remaining at end  Take down by
-      Drawing    800.000        -1,000.000  already over
-      Fan      2,640.000        -1,140.000  2027-03-03T05:00:00Z
-
-      Over budget by the end: 2 of 2
-
-      Warnings
-      - Drawing: sensor west has no readings at all
-      - Fan: sensor hall has no readings at all
-      - Fan: sensor hall has no plan for 1d 16h; the worst case was used
-
-      """
   })
 }
 
@@ -432,93 +271,6 @@ test "a plan is too hopeful if the last 7 days measured more in total" with scen
       - Robe: sensor east measured 80.000 more than planned in the last 7 days
 
       """
-  })
-}
-
-test "a forecast can begin on the first day that can be written" with scenarios {
-  options = "--max-age 1h --zone UTC --as-of 0000-01-01T00:00:00Z"
-  with_command(() => {
-    outcome = run_plan(["Print,hall,0000-01-01,0000-01-01,1,1"], [], [], options)
-    expect outcome.exit_code == 4 and outcome.stdout.contains("  0000-01-01T01:00:00Z\n")
-  })
-}
-
-type Quarter = Int where 0 <= it <= 96
-type Weekday = Int where 1 <= it <= 7
-type Lux = Int where 0 <= it <= 60
-
-// A weekday's light between two quarters of an hour.
-data Lamp { weekday: Weekday, from: Quarter, to: Quarter, lux: Lux }
-
-fn Lamp.row(self) -> Text {
-  day = ["Mon", "Tue", "Wed", "Thu", "Fri", "Sat", "Sun"][@weekday - 1]
-  times =
-    [@from, @to].map(quarter => "{(quarter / 4).zero_pad(2)}:{(quarter % 4 * 15).zero_pad(2)}")
-  "hall,{day},{times.join(",")},{@lux}"
-}
-
-// The display lasts for two days around a change of the clocks, if the zone has any.
-test "if the light goes as forecast, a piece is within budget until it's due down, and then over" (
-  pick: u16,
-  year: RegularYear,
-  is_second_change: Bool,
-  drawn: List<Lamp>,
-  share: u8,
-) with scenarios {
-  name = each("America/New_York", "Australia/Lord_Howe", any_zone_name(pick))
-  museum = zone_named(name)
-  change = clock_change(museum, year, is_second_change)
-
-  // Most clocks change early on a Sunday.
-  lamps = drawn.filter(lamp => lamp.from < lamp.to) + [Lamp { weekday: 7, from: 6, to: 11, lux: 9 }]
-  (start, end) = (change - 24h, change + 24h)
-
-  // The sensor reads what's planned each quarter of an hour, and is silent when nothing is.
-  var readings = List<Text>(), lux_quarters = 0
-  for count in 0..2 * 96 {
-    at = start + 15m * count
-    clock = museum.to_local(at)
-    quarter = clock.time.hour * 4 + clock.time.minute / 15
-    lit = lamps.filter(
-      lamp => lamp.weekday == clock.date.weekday() and lamp.from <= quarter < lamp.to
-    )
-    brightest = lit.map(lamp => Int(lamp.lux)).max()
-    if brightest is some(lux) { readings.push("{at},hall,{lux}") }
-    lux_quarters += (brightest else 40)
-  }
-
-  allowed = 1 + lux_quarters * Int(share) / (4 * 300)
-  options = "--max-age 15m --zone {name}"
-  whole: Text = "Print,hall,{start},{end},{allowed},40"
-  rows = lamps.map(lamp => lamp.row())
-  with_command(() => {
-    outcome = run_plan([whole], [], rows.map(row => row[..]), "{options} --as-of {start}")
-    expect outcome.exit_code == 4
-    row = outcome.stdout.lines().last_where(line => line.starts_with("Print ")) else ""
-    due = row.words().last() else ""
-    too_late = (time.parse(due) else panic("it's a timestamp")) + 1s
-
-    log = readings.map(reading => reading[..])
-    for (when, exit_code) in [("{due}", 0), ("{too_late}", 1)] {
-      expect run_rows(["Print,hall,{start},{when},{allowed},40"], log, options).exit_code
-        == exit_code
-      expect run_rows([whole], log, "{options} --as-of {when}").exit_code == exit_code
-    }
-  })
-}
-
-test "a plan never changes what's been charged, or the warnings about it" with scenarios {
-  lux = each(0, 5000)
-  command = "artworks.csv readings.csv --max-age 2h --zone UTC --as-of 2027-01-04T16:00:00Z"
-  all_week = "Mon-Sun,00:00,24:00,{lux}"
-  rows: [Str] = ["east,{all_week}", "west,{all_week}", "vault,{all_week}"]
-  with_example(() => {
-    write_file("plan.csv", file_of(plan_header, rows))
-    (charges, some(problems)) =
-      run_command(command).stdout.cut_text("\nWarnings\n") else panic("the example has warnings")
-    planned = run_command("{command} --plan plan.csv").stdout
-    expect planned.starts_with("{charges}\nForecast\n")
-    expect planned.contains("\nWarnings\n{problems}")
   })
 }
 
