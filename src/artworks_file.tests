@@ -1,3 +1,5 @@
+import server/scenarios
+import ./harness { artworks_header, file_of, refusal, run_rows, with_command }
 import ./sheet { InvalidInput }
 
 // What a file means, or none if it's refused.
@@ -11,9 +13,7 @@ fn parse_text(text: Str) -> List<Artwork> {
   parse(text, Zone.new_utc(), edit sensor_names)
 }
 
-fn parse_rows(rows: [Str]) -> List<Artwork> {
-  parse_text("artwork,sensor,from,to,budget_lux_hours,worst_case_lux\n" + rows.join("\n") + "\n")
-}
+fn parse_rows(rows: [Str]) -> List<Artwork> { parse_text(file_of(artworks_header, rows)) }
 
 fn period_of(from: Str, to: Str) -> Period {
   parse_rows(["Print,hall,{from},{to},1,1"])[0].displays[0].period
@@ -107,4 +107,32 @@ test "a file with no artworks is refused" {
   expect parse_text("") fails InvalidInput { message: "there are no artworks", .. }
   expect parse_text(" \n \n") fails InvalidInput { message: "there are no artworks", .. }
   expect parse_rows([]) fails InvalidInput { message: "there are no artworks", .. }
+  expect parse_rows([""]) fails InvalidInput { message: "there are no artworks", .. }
+}
+
+// The whole command.
+
+test "a worst case of 0 doesn't let a dead sensor cost nothing" with scenarios {
+  zero = each("0", "0.000", "00", "-0", "+0", "0e3", "0.0000")
+  robe = "Silk robe,east,2027-03-01T00:00:00Z,2027-03-01T02:00:00Z,100,{zero}"
+  with_command(() => {
+    expect run_rows([robe], ["2027-01-01T00:00:00Z,east,50"], "--max-age 2h") == refusal(
+      "art.csv:2: worst_case_lux is \"{zero}\", but must be a number from 0.001 to about 9e15, with at most 3 decimal places"
+    )
+  })
+}
+
+test "the least worst case is accepted and charged, and a reading or a budget may be 0"
+    with scenarios {
+  robe = "Silk robe,east,2027-03-01T00:00:00Z,2027-03-01T00:00:02Z,0,0.001"
+  readings = ["2027-03-01T00:00:00Z,east,0"]
+  with_command(() => {
+    expect run_rows([robe], readings, "--max-age 2s").exit_code == 0
+
+    outcome = run_rows([robe], readings, "--max-age 1s")
+    expect outcome.exit_code == 1
+    expect outcome.stdout.contains(
+      "Silk robe   0.000     0.000    0.001     -0.001            1s  OVER\n"
+    )
+  })
 }

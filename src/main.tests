@@ -1,4 +1,5 @@
-// These tests run the real main on a simulated machine.
+// The example, the exit codes and the options. Each other subject's tests are in the file of that
+// name, and end with any that run the whole command.
 import server/scenarios { CommandResult, run_command, start_command, write_file }
 import ./harness {
   file_of, print_until_noon, readings_header, refusal, run_plan, run_rows, with_command,
@@ -78,6 +79,16 @@ test "only the first mistake is reported, and it can't control the terminal" wit
   })
 }
 
+test "a report that can't be written ends with 3" with scenarios {
+  with_example(() => {
+    process = start_command("artworks.csv readings.csv --max-age 2h --zone UTC")
+    process.close_output()
+    expect process.wait_for_exit(1m) == 3
+  })
+}
+
+// The options.
+
 test "the age limit has to be given once, in whole seconds" with scenarios {
   option = each(
     "",
@@ -108,11 +119,12 @@ test "there's no report without a file of readings" with scenarios {
   })
 }
 
-test "a report that can't be written ends with 3" with scenarios {
-  with_example(() => {
-    process = start_command("artworks.csv readings.csv --max-age 2h --zone UTC")
-    process.close_output()
-    expect process.wait_for_exit(1m) == 3
+test "an unknown zone is refused, even if no date needs it" with scenarios {
+  name = each("America/Los_Angles", "America", "utc", "localtime", "PST", "JST-9", "+01:00", "")
+  with_command(() => {
+    expect run_rows([print_until_noon], [], "--max-age 1h --zone={name}") == refusal(
+      "--zone: must be a name from the IANA time zone database, such as America/Los_Angeles or UTC (see --help)"
+    )
   })
 }
 
@@ -140,59 +152,12 @@ test "--as-of leaves out later display time, and still charges what was missing 
   })
 }
 
-test "a reading has to be valid even if no total needs it" with scenarios {
-  row = each("2027-01-04T09:00:00Z,unused,-1", "2030-01-01T00:00:00Z,west,-1")
-  with_example(() => {
-    write_file("bad.csv", file_of(readings_header, ["{row}"]))
-    expect run_command(
-      "artworks.csv bad.csv readings.csv --max-age 2h --zone UTC --as-of 2027-01-04"
-    )
-      == refusal(
-        `bad.csv:2: lux is "-1", but must be a number from 0 to about 9e15, with at most 3 decimal places`
-      )
-  })
-}
-
 test "--as-of takes a date to its end, and refuses what isn't a time" with scenarios {
   with_example(() => {
     command = "artworks.csv readings.csv --max-age 2h --zone UTC --as-of"
     expect run_command("{command} 2027-01-04").stdout.ends_with(example_report)
     expect run_command("{command} {each("yesterday", "2027-01-04T10:00:00.0000000001Z")}")
       == refusal("--as-of: must be a date, or a time in whole seconds with a zone (see --help)")
-  })
-}
-
-test "an unknown zone is refused, even if no date needs it" with scenarios {
-  name = each("America/Los_Angles", "America", "utc", "localtime", "PST", "JST-9", "+01:00", "")
-  with_command(() => {
-    expect run_rows([print_until_noon], [], "--max-age 1h --zone={name}") == refusal(
-      "--zone: must be a name from the IANA time zone database, such as America/Los_Angeles or UTC (see --help)"
-    )
-  })
-}
-
-test "a worst case of 0 doesn't let a dead sensor cost nothing" with scenarios {
-  zero = each("0", "0.000", "00", "-0", "+0", "0e3", "0.0000")
-  robe = "Silk robe,east,2027-03-01T00:00:00Z,2027-03-01T02:00:00Z,100,{zero}"
-  with_command(() => {
-    expect run_rows([robe], ["2027-01-01T00:00:00Z,east,50"], "--max-age 2h") == refusal(
-      "art.csv:2: worst_case_lux is \"{zero}\", but must be a number from 0.001 to about 9e15, with at most 3 decimal places"
-    )
-  })
-}
-
-test "the least worst case is accepted and charged, and a reading or a budget may be 0"
-    with scenarios {
-  robe = "Silk robe,east,2027-03-01T00:00:00Z,2027-03-01T00:00:02Z,0,0.001"
-  readings = ["2027-03-01T00:00:00Z,east,0"]
-  with_command(() => {
-    expect run_rows([robe], readings, "--max-age 2s").exit_code == 0
-
-    outcome = run_rows([robe], readings, "--max-age 1s")
-    expect outcome.exit_code == 1
-    expect outcome.stdout.contains(
-      "Silk robe   0.000     0.000    0.001     -0.001            1s  OVER\n"
-    )
   })
 }
 
@@ -210,122 +175,5 @@ test "a plan needs --as-of and --zone" with scenarios {
       ["east,Mon-Sun,10:00,18:00,50"],
       "--max-age 1h {options}",
     ) == refusal("--plan needs {missing} (see --help)")
-  })
-}
-
-test "a bad plan is named with its line, and there's no report" with scenarios {
-  options = "--max-age 1h --zone UTC --as-of 2027-03-01"
-  misspelled = ["east,Mon-Sun,00:00,24:00,0", "eats,Tue-Sun,10:00,18:00,50"]
-  with_command(() => {
-    expect run_plan([print_until_noon], [], misspelled, options)
-      == refusal(`plan.csv:3: no artwork has the sensor "eats"`)
-    expect run_plan([print_until_noon], [], ["east,Fri,22:00,02:00,50"], options)
-      == refusal("plan.csv:2: to has to be later than from, on the same day")
-    expect run_rows([print_until_noon], [], "{options} --plan gone.csv")
-      == refusal("gone.csv: no such file or folder")
-  })
-}
-
-test "a plan is too hopeful if the last 7 days measured more in total" with scenarios {
-  displays = [
-    "Robe,east,2027-03-11,2027-03-12,5000,100",
-    "Map,west,2027-03-11,2027-03-12,5000,100",
-  ]
-  readings = [
-    "2027-03-03T10:00:00Z,east,90",
-    "2027-03-09T10:00:00Z,east,65",
-    "2027-03-10T10:00:00Z,east,45",
-    "2027-03-09T10:00:00Z,west,55",
-    "2027-03-10T10:00:00Z,west,45",
-    "2027-03-11T10:00:00Z,west,95",
-  ]
-  rows = [
-    "east,Mon-Sun,00:00,24:00,0",
-    "east,Mon-Sun,10:00,18:00,50",
-    "west,Mon-Sun,00:00,24:00,0",
-    "west,Mon-Sun,10:00,18:00,50",
-  ]
-  options = "--max-age 8h --zone UTC --as-of 2027-03-10"
-  with_command(() => {
-    outcome = run_plan(displays, readings, rows, options)
-    expect outcome.exit_code == 0
-    expect outcome.stdout == """
-      As of 2027-03-10: later display time isn't counted.
-      Light exposure in lux-hours
-
-      Artwork     Budget  Measured  Assumed  Remaining  Missing time  Status
-      Robe     5,000.000     0.000    0.000  5,000.000          none  ok
-      Map      5,000.000     0.000    0.000  5,000.000          none  ok
-
-      Over budget: 0 of 2
-
-      Forecast
-
-      Artwork  To come  Remaining at end  Take down by
-      Robe     800.000         4,200.000  no need
-      Map      800.000         4,200.000  no need
-
-      Over budget by the end: 0 of 2
-
-      Warnings
-      - Robe: sensor east measured 80.000 more than planned in the last 7 days
-
-      """
-  })
-}
-
-test "a mistyped sensor's readings aren't dropped without a word" with scenarios {
-  displays = [print_until_noon, "Fan,west,2027-03-02,2027-03-02,1500,50"]
-  readings = [
-    "2027-03-01T10:00:00Z,east,0",
-    "2027-03-01T10:30:00Z,eats,150",
-    "2027-03-01T10:00:00Z,west,20",
-  ]
-  more = [
-    "2027-03-01T11:00:00Z,Vault,5",
-    "2027-03-01T10:30:00Z,eats,150",
-    "2027-03-01T11:00:00Z,attic,5",
-  ]
-  options = "b.csv --max-age 2h --zone UTC --as-of 2027-03-01"
-  with_command(() => {
-    write_file("b.csv", file_of(readings_header, more))
-    outcome = run_plan(displays, readings, ["east,Mon-Sun,00:00,24:00,0"], options)
-    expect outcome.exit_code == 0
-    expect outcome.stdout == """
-      As of 2027-03-01: later display time isn't counted.
-      Light exposure in lux-hours
-
-      Artwork     Budget  Measured  Assumed  Remaining  Missing time  Status
-      Print      100.000     0.000    0.000    100.000          none  ok
-      Fan      1,500.000     0.000    0.000  1,500.000          none  ok
-
-      Over budget: 0 of 2
-
-      Forecast
-
-      Artwork    To come  Remaining at end  Take down by
-      Print        0.000           100.000  no need
-      Fan      1,200.000           300.000  no need
-
-      Over budget by the end: 0 of 2
-
-      Warnings
-      - Fan: sensor west has no plan for 1d; the worst case was used
-      - Sensor Vault has readings, but no artwork uses it
-      - Sensor attic has readings, but no artwork uses it
-      - Sensor eats has readings, but no artwork uses it
-
-      """
-  })
-}
-
-test "unused sensors are listed by their code points, and an artwork's name doesn't use one"
-    with scenarios {
-  unused = ["10", "9", "Print", "a", "a b", "ab", "z", "é", "\u{ff5a}", "\u{20000}"]
-  readings = unused.reversed().map(sensor => "2027-03-01T10:00:00Z,{sensor},0")
-  lines = unused.map(sensor => "- Sensor {sensor} has readings, but no artwork uses it\n")
-  with_command(() => {
-    outcome = run_rows([print_until_noon], readings.map(row => row[..]), "--max-age 2h")
-    expect outcome.stdout.ends_with("east has no readings at all\n{lines.join("")}")
   })
 }

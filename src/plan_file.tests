@@ -1,5 +1,7 @@
 import tasks
+import server/scenarios
 import ./budget { Display }
+import ./harness { print_until_noon, refusal, run_plan, run_rows, with_command }
 import ./sheet { InvalidInput }
 import ./units { Period }
 
@@ -89,5 +91,20 @@ test "a damaged plan is read or refused, with no panic or hang" (position: u8, n
   bytes[Int(position) % bytes.size] = new_byte
   tasks.isolated(limits: tasks.Limits { cpu: :total(1s) }, () => {
     _ = parse_text(bytes.utf8_lossy()) catch _ { [] }
+  })
+}
+
+// The whole command.
+
+test "a bad plan is named with its line, and there's no report" with scenarios {
+  options = "--max-age 1h --zone UTC --as-of 2027-03-01"
+  misspelled = ["east,Mon-Sun,00:00,24:00,0", "eats,Tue-Sun,10:00,18:00,50"]
+  with_command(() => {
+    expect run_plan([print_until_noon], [], misspelled, options)
+      == refusal(`plan.csv:3: no artwork has the sensor "eats"`)
+    expect run_plan([print_until_noon], [], ["east,Fri,22:00,02:00,50"], options)
+      == refusal("plan.csv:2: to has to be later than from, on the same day")
+    expect run_rows([print_until_noon], [], "{options} --plan gone.csv")
+      == refusal("gone.csv: no such file or folder")
   })
 }

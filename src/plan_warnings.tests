@@ -1,6 +1,8 @@
 import zone { Zone }
+import server/scenarios
 import ./budget { Display }
 import ./day_plan { Hours }
+import ./harness { run_plan, with_command }
 import ./plan { Lighting }
 import ./timeline { Reading }
 import ./units { Millilux }
@@ -47,4 +49,54 @@ test "unplanned time is warned of first, and nothing is once the display is over
     == ["Print: sensor hall has no plan for 1m 1s; the worst case was used", too_hopeful(10)]
   expect warnings_for([(60, 6)], until: 51) == [too_hopeful(10)]
   expect warnings_for([(60, 6)], until: 50) == []
+}
+
+// The whole command.
+
+test "a plan is too hopeful if the last 7 days measured more in total" with scenarios {
+  displays = [
+    "Robe,east,2027-03-11,2027-03-12,5000,100",
+    "Map,west,2027-03-11,2027-03-12,5000,100",
+  ]
+  readings = [
+    "2027-03-03T10:00:00Z,east,90",
+    "2027-03-09T10:00:00Z,east,65",
+    "2027-03-10T10:00:00Z,east,45",
+    "2027-03-09T10:00:00Z,west,55",
+    "2027-03-10T10:00:00Z,west,45",
+    "2027-03-11T10:00:00Z,west,95",
+  ]
+  rows = [
+    "east,Mon-Sun,00:00,24:00,0",
+    "east,Mon-Sun,10:00,18:00,50",
+    "west,Mon-Sun,00:00,24:00,0",
+    "west,Mon-Sun,10:00,18:00,50",
+  ]
+  options = "--max-age 8h --zone UTC --as-of 2027-03-10"
+  with_command(() => {
+    outcome = run_plan(displays, readings, rows, options)
+    expect outcome.exit_code == 0
+    expect outcome.stdout == """
+      As of 2027-03-10: later display time isn't counted.
+      Light exposure in lux-hours
+
+      Artwork     Budget  Measured  Assumed  Remaining  Missing time  Status
+      Robe     5,000.000     0.000    0.000  5,000.000          none  ok
+      Map      5,000.000     0.000    0.000  5,000.000          none  ok
+
+      Over budget: 0 of 2
+
+      Forecast
+
+      Artwork  To come  Remaining at end  Take down by
+      Robe     800.000         4,200.000  no need
+      Map      800.000         4,200.000  no need
+
+      Over budget by the end: 0 of 2
+
+      Warnings
+      - Robe: sensor east measured 80.000 more than planned in the last 7 days
+
+      """
+  })
 }

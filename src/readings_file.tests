@@ -1,3 +1,5 @@
+import server/scenarios { run_command, write_file }
+import ./harness { file_of, readings_header, refusal, with_example }
 import ./sheet { InvalidInput }
 
 // What a file means, or none if it's refused.
@@ -92,4 +94,19 @@ test "a note of several lines is refused at its first line" {
 test "a header has to name each column once" {
   header = each("time,sensor", "time,sensor,lux,LUX", "1970-01-01T00:00:00Z,hall,1")
   expect hall_readings(["{header}\n"]) fails InvalidInput { line: 1, .. }
+}
+
+// The whole command.
+
+test "a reading has to be valid even if no total needs it" with scenarios {
+  row = each("2027-01-04T09:00:00Z,unused,-1", "2030-01-01T00:00:00Z,west,-1")
+  with_example(() => {
+    write_file("bad.csv", file_of(readings_header, ["{row}"]))
+    expect run_command(
+      "artworks.csv bad.csv readings.csv --max-age 2h --zone UTC --as-of 2027-01-04"
+    )
+      == refusal(
+        `bad.csv:2: lux is "-1", but must be a number from 0 to about 9e15, with at most 3 decimal places`
+      )
+  })
 }

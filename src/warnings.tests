@@ -1,3 +1,5 @@
+import server/scenarios { write_file }
+import ./harness { file_of, print_until_noon, readings_header, run_plan, run_rows, with_command }
 import ./timeline { Timeline }
 import ./units { Period }
 
@@ -43,4 +45,62 @@ test "a warning can name the first and last seconds that can be written" {
 test "readings that never hold during a display are left out" {
   expect warnings_for([(10, 1), (10, 5000), (40, 1), (40, 5000)]) == []
   expect warnings_for([(19, 5000), (20, 1), (30, 5000), (32, 1)]) == []
+}
+
+// The whole command.
+
+test "a mistyped sensor's readings aren't dropped without a word" with scenarios {
+  displays = [print_until_noon, "Fan,west,2027-03-02,2027-03-02,1500,50"]
+  readings = [
+    "2027-03-01T10:00:00Z,east,0",
+    "2027-03-01T10:30:00Z,eats,150",
+    "2027-03-01T10:00:00Z,west,20",
+  ]
+  more = [
+    "2027-03-01T11:00:00Z,Vault,5",
+    "2027-03-01T10:30:00Z,eats,150",
+    "2027-03-01T11:00:00Z,attic,5",
+  ]
+  options = "b.csv --max-age 2h --zone UTC --as-of 2027-03-01"
+  with_command(() => {
+    write_file("b.csv", file_of(readings_header, more))
+    outcome = run_plan(displays, readings, ["east,Mon-Sun,00:00,24:00,0"], options)
+    expect outcome.exit_code == 0
+    expect outcome.stdout == """
+      As of 2027-03-01: later display time isn't counted.
+      Light exposure in lux-hours
+
+      Artwork     Budget  Measured  Assumed  Remaining  Missing time  Status
+      Print      100.000     0.000    0.000    100.000          none  ok
+      Fan      1,500.000     0.000    0.000  1,500.000          none  ok
+
+      Over budget: 0 of 2
+
+      Forecast
+
+      Artwork    To come  Remaining at end  Take down by
+      Print        0.000           100.000  no need
+      Fan      1,200.000           300.000  no need
+
+      Over budget by the end: 0 of 2
+
+      Warnings
+      - Fan: sensor west has no plan for 1d; the worst case was used
+      - Sensor Vault has readings, but no artwork uses it
+      - Sensor attic has readings, but no artwork uses it
+      - Sensor eats has readings, but no artwork uses it
+
+      """
+  })
+}
+
+test "unused sensors are listed by their code points, and an artwork's name doesn't use one"
+    with scenarios {
+  unused = ["10", "9", "Print", "a", "a b", "ab", "z", "é", "\u{ff5a}", "\u{20000}"]
+  readings = unused.reversed().map(sensor => "2027-03-01T10:00:00Z,{sensor},0")
+  lines = unused.map(sensor => "- Sensor {sensor} has readings, but no artwork uses it\n")
+  with_command(() => {
+    outcome = run_rows([print_until_noon], readings.map(row => row[..]), "--max-age 2h")
+    expect outcome.stdout.ends_with("east has no readings at all\n{lines.join("")}")
+  })
 }
