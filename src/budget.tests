@@ -1,3 +1,5 @@
+import server/scenarios
+import ./harness { run_rows, with_command }
 import ./timeline { Reading }
 import ./units { Instant }
 
@@ -50,4 +52,32 @@ test "a cutoff shortens a display that's under way, and empties a later one" {
   var artwork = Artwork.new("Print", 0)
   for from in [0, 20, 40] { artwork.add_display(shown("hall", from, from + 10)) }
   expect artwork.as_of(23).displays.map(display => display.period.seconds()) == [10, 3, 0]
+}
+
+// The whole command.
+
+test "the exact total decides the verdict, and not the rounded one" with scenarios {
+  displays = [
+    "Print,east,2027-03-01T10:00:00Z,2027-03-01T12:00:00Z,100,60",
+    "Map,east,2027-03-01T09:59:59Z,2027-03-01T11:59:59Z,100,50",
+  ]
+  readings = [
+    "2027-03-01T10:00:00Z,east,50",
+    "2027-03-01T11:59:59Z,east,50.001",
+  ]
+  options = "--max-age 2h"
+  with_command(() => {
+    outcome = run_rows(displays, readings, options)
+    expect outcome.exit_code == 1
+    expect outcome.stdout == """
+      Light exposure in lux-hours
+
+      Artwork   Budget  Measured  Assumed  Remaining  Missing time  Status
+      Print    100.000   100.001    0.000     -0.001          none  OVER
+      Map      100.000    99.987    0.014      0.000            1s  ok
+
+      Over budget: 1 of 2
+
+      """
+  })
 }

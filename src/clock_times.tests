@@ -157,3 +157,62 @@ test "a time that the clocks skip is refused" with scenarios {
       )
   })
 }
+
+test "the repeated hour needs its offsets, and with them its readings may come in any order"
+    with scenarios {
+  displays = ["Robe,east,2027-11-07T01:00:00-04:00,2027-11-07T02:00:00-05:00,100,80"]
+  before = "2027-11-07 00:30:00,east,20"
+  readings = [before, "2027-11-07 01:30:00-05:00,east,60", "2027-11-07 01:30:00-04:00,east,0"]
+  options = "--max-age 1h --zone America/New_York"
+  with_command(() => {
+    expect run_rows(displays, [before, "2027-11-07 01:30:00,east,0"], options) == refusal(
+      `log.csv:3: time is "2027-11-07 01:30:00", but the clocks show that time twice, so write 2027-11-07T01:30:00-04:00 for the first, or 2027-11-07T01:30:00-05:00 for the second`
+    )
+
+    outcome = run_rows(displays, readings, options)
+    expect outcome.exit_code == 0
+    expect outcome.stdout == """
+      Light exposure in lux-hours
+
+      Artwork   Budget  Measured  Assumed  Remaining  Missing time  Status
+      Robe     100.000    40.000    0.000     60.000          none  ok
+
+      Over budget: 0 of 1
+
+      """
+  })
+}
+
+test "the zone EST has no summer time" with scenarios {
+  displays = [
+    "Scroll,hall,2027-07-01,2027-07-01,240,20",
+    "Scroll,hall,2027-07-03,2027-07-03,240,20",
+  ]
+  readings = ["2027-07-01 00:00:00,hall,10"]
+  options = "--max-age 24h --zone EST --as-of 2027-07-01 --plan plan.csv"
+  with_command(() => {
+    write_file("plan.csv", "")
+    outcome = run_rows(displays, readings, options)
+    expect outcome.exit_code == 4
+    expect outcome.stdout == """
+      As of 2027-07-01: later display time isn't counted.
+      Light exposure in lux-hours
+
+      Artwork   Budget  Measured  Assumed  Remaining  Missing time  Status
+      Scroll   240.000   240.000    0.000      0.000          none  ok
+
+      Over budget: 0 of 1
+
+      Forecast
+
+      Artwork  To come  Remaining at end  Take down by
+      Scroll   480.000          -480.000  2027-07-03T00:00:00-05:00
+
+      Over budget by the end: 1 of 1
+
+      Warnings
+      - Scroll: sensor hall has no plan for 1d; the worst case was used
+
+      """
+  })
+}

@@ -2,8 +2,8 @@
 // name, and end with any that run the whole command.
 import server/scenarios { CommandResult, run_command, start_command, write_file }
 import ./harness {
-  file_of, print_until_noon, readings_header, refusal, run_plan, run_rows, with_command,
-  with_example,
+  artworks_header, file_of, plan_header, print_until_noon, readings_header, refusal, run_plan,
+  run_rows, with_command, with_example,
 }
 
 // By hand: the watercolor has 40 × 1 + 50 × 1.5 + 55.5 × 2 + 50 × 7/6 + 45 × 11/6 lux-hours, and
@@ -75,6 +75,31 @@ test "only the first mistake is reported, and it can't control the terminal" wit
     write_file("bad.csv", file_of(readings_header, readings))
     expect run_command("artworks.csv bad.csv gone.csv --max-age 2h --zone UTC") == refusal(
       `bad.csv:2: lux is "\x1b[2K", but must be a number from 0 to about 9e15, with at most 3 decimal places`
+    )
+  })
+}
+
+test "a mistake in the artworks is reported before one in the readings" with scenarios {
+  displays = [
+    "Print,east,2027-03-01,2027-03-02,5000,100",
+    "Map,east,2027-03-01,2027-03-02,5000,100",
+    "Print,west,2027-03-02,2027-03-03,5000,100",
+  ]
+  with_command(() => {
+    expect run_rows(displays, ["never,east,1"], "--max-age 1h --zone UTC")
+      == refusal(`art.csv:4: "Print" is already on display for some of this time`)
+  })
+}
+
+test "a mistake in the readings is reported before one in the plan" with scenarios {
+  readings = ["2027-03-01T10:00:00Z,east,150", "2027-03-01T11:00:00Z,east,1"]
+  options = "--max-age 1h --zone UTC --as-of 2027-03-01 --plan plan.csv"
+  with_command(() => {
+    write_file("art.csv", file_of(artworks_header, ["Print,east,2027-03-01,2027-03-02,5000,100"]))
+    write_file("log.csv", file_of(readings_header, readings).trim_suffix("\n"))
+    write_file("plan.csv", file_of(plan_header, ["east,mon,10:00,18:00,50"]))
+    expect run_command("art.csv log.csv {options}") == refusal(
+      "log.csv:3: the last line has no line ending, so it may be cut short: check it, and add one"
     )
   })
 }

@@ -208,3 +208,26 @@ test "quoted commas, doubled quotes and Windows line endings work" with scenario
       """
   })
 }
+
+test "columns may be in any order and case, with spaces, extra zeros and blank lines"
+    with scenarios {
+  header = "\u{feff}Sensor, Artwork,Worst_Case_Lux,to,from,budget_lux_hours"
+  displays = ["east , Print,100.0000,2027-03-01T12:00:00Z,2027-03-01T10:00:00.000Z,1.5e2"]
+  readings = ["1.5e1,low,east,2027-03-01T11:00:00Z", "", "40,ok, east,2027-03-01T09:30:00Z"]
+  with_command(() => {
+    write_file("art.csv", file_of(header, displays, "\r\n"))
+    write_file("log.csv", file_of("LUX,battery,Sensor,Time", readings))
+    write_file("empty.csv", "")
+    outcome = run_command("art.csv log.csv empty.csv --max-age 1h")
+    expect outcome.exit_code == 0
+    expect outcome.stdout == """
+      Light exposure in lux-hours
+
+      Artwork   Budget  Measured  Assumed  Remaining  Missing time  Status
+      Print    150.000    35.000   50.000     65.000           30m  ok
+
+      Over budget: 0 of 1
+
+      """
+  })
+}

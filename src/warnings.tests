@@ -104,3 +104,36 @@ test "unused sensors are listed by their code points, and an artwork's name does
     expect outcome.stdout.ends_with("east has no readings at all\n{lines.join("")}")
   })
 }
+
+test "a piece's displays share its warnings, which name the first row's brightest reading"
+    with scenarios {
+  displays = [
+    "Fan,east,2027-03-01T14:00:00Z,2027-03-01T15:00:00Z,200,50",
+    "Fan,east,2027-03-01T10:00:00Z,2027-03-01T12:00:00Z,200,50",
+  ]
+  readings = [
+    "2027-03-01T10:00:00Z,east,90",
+    "2027-03-01T10:00:00Z,east,30",
+    "2027-03-01T11:00:00Z,east,20",
+    "2027-03-01T11:00:00Z,east,10",
+    "2027-03-01T14:00:00Z,east,90",
+  ]
+  options = "--max-age 1h"
+  with_command(() => {
+    outcome = run_rows(displays, readings, options)
+    expect outcome.exit_code == 0
+    expect outcome.stdout == """
+      Light exposure in lux-hours
+
+      Artwork   Budget  Measured  Assumed  Remaining  Missing time  Status
+      Fan      200.000   200.000    0.000      0.000          none  ok
+
+      Over budget: 0 of 1
+
+      Warnings
+      - Fan: sensor east gave conflicting readings 2 times, first at 2027-03-01T10:00:00Z; the brightest was used
+      - Fan: sensor east read 90 lux at 2027-03-01T14:00:00Z, which is above the worst case
+
+      """
+  })
+}
