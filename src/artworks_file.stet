@@ -10,6 +10,11 @@ import ./units { Period }
 // Returns the artworks in the order that they're first named. Without a zone, a date is refused.
 // Their sensors are added to `sensor_names`, for the readings to be compared with.
 pub fn parse(text: Str, museum_zone: Zone?, edit sensor_names: Names) -> List<Artwork> {
+  // No row is hidden in a cell of another.
+  claim if succeeds {
+    every row in rows_of(text) { is_one_line(row.cells) }
+  }
+
   // No row is skipped, and each piece has the budget that all of its rows give.
   claim if succeeds {
     every row in rows_of(text) {

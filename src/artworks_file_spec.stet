@@ -17,8 +17,7 @@ spec fn displays_in(rows: [Row], name: Str, museum_zone: Zone?) -> List<Display>
 
 // The row makes sense, and gives this artwork's name and budget.
 spec fn describes(row: Row, artwork: Artwork, museum_zone: Zone?) -> Bool {
-  is_one_line(row.cells)
-    and display_in(row, museum_zone) is not none
+  display_in(row, museum_zone) is not none
     and row.text("artwork") == artwork.name
     and row.thousandths("budget_lux_hours") is some(allowed)
     and artwork.budget == allowed * 3600

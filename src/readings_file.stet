@@ -20,6 +20,11 @@ pub fn ReadingLog.new(take names: Names) -> ReadingLog {
 
 // Without a zone, each time has to give its own.
 pub fn ReadingLog.add_file(edit self, text: Str, museum_zone: Zone?) {
+  // No row is hidden in a cell of another.
+  claim if succeeds {
+    every row in rows_of(text) { is_one_line(row.cells) }
+  }
+
   // No row is skipped: each has to hold a reading, or the file is refused.
   claim if succeeds {
     every row in rows_of(text) { is_reading(row, museum_zone) }

@@ -2,7 +2,7 @@
 part of readings_file
 
 spec fn is_reading(row: Row, museum_zone: Zone?) -> Bool {
-  is_one_line(row.cells) and row.text("sensor") != "" and reading_in(row, museum_zone) is not none
+  row.text("sensor") != "" and reading_in(row, museum_zone) is not none
 }
 
 spec fn reading_in(row: Row, museum_zone: Zone?) -> Reading? {
