@@ -7,9 +7,12 @@ import ./names { Names }
 import ./sheet { Row, Sheet, is_one_line, rows_of }
 import ./units { Period }
 
-// Returns the artworks in the order that they're first named. Without a zone, a date is refused.
-// Their sensors are added to `sensor_names`, for the readings to be compared with.
-pub fn parse(text: Str, museum_zone: Zone?, edit sensor_names: Names) -> List<Artwork> {
+// The artworks are in the order that they're first named. Readings have to spell their sensors as
+// `sensor_names` does.
+pub data Catalog { artworks: List<Artwork>, sensor_names: Names }
+
+// Without a zone, a date is refused.
+pub fn parse(text: Str, museum_zone: Zone?) -> Catalog {
   // No row is hidden in a cell of another.
   claim if succeeds {
     every row in rows_of(text) { is_one_line(row.cells) }
@@ -18,13 +21,13 @@ pub fn parse(text: Str, museum_zone: Zone?, edit sensor_names: Names) -> List<Ar
   // No row is skipped, and each piece has the budget that all of its rows give.
   claim if succeeds {
     every row in rows_of(text) {
-      any artwork in result { describes(row, artwork, museum_zone) }
+      any artwork in result.artworks { describes(row, artwork, museum_zone) }
     }
   }
 
   // A piece has a display for each of its rows, with that row's sensor, times and worst case.
   claim if succeeds {
-    every artwork in result {
+    every artwork in result.artworks {
       artwork.displays.size > 0
         and artwork.displays == displays_in(rows_of(text), artwork.name, museum_zone)
     }
@@ -32,14 +35,14 @@ pub fn parse(text: Str, museum_zone: Zone?, edit sensor_names: Names) -> List<Ar
 
   // No piece is listed twice, which would give it its budget twice.
   claim if succeeds {
-    every later in 0..result.size {
-      every earlier in 0..later { result[earlier].name != result[later].name }
+    every later in 0..result.artworks.size {
+      every earlier in 0..later { result.artworks[earlier].name != result.artworks[later].name }
     }
   }
 
   var rows =
     Sheet.new(text, ["artwork", "sensor", "from", "to", "budget_lux_hours", "worst_case_lux"])
-  var artworks = Map<Text, Artwork>(), names = Names.new(), sensors = Set<Text>()
+  var artworks = Map<Text, Artwork>(), artwork_names = Names.new(), sensor_names = Names.new()
   spec var done = List<Row>()
   while rows.next() {
     invariant rows_of(text) == done + rows.rows_left()
@@ -54,9 +57,9 @@ pub fn parse(text: Str, museum_zone: Zone?, edit sensor_names: Names) -> List<Ar
     }
 
     spec done = done + [rows.row()]
-    names.add(rows, "artwork")
-    if sensors.add(rows.name("sensor")) { sensor_names.add(rows, "sensor") }
-    name = rows.name("artwork")
+    artwork_names.add(rows, "artwork")
+    sensor_names.add(rows, "sensor")
+    name = names.written_in(rows, "artwork")
     allowed = rows.lux_hours("budget_lux_hours")
     edit artwork = artworks.get_or_insert(name, Artwork.new(name, allowed))
     if artwork.budget != allowed {
@@ -70,7 +73,7 @@ pub fn parse(text: Str, museum_zone: Zone?, edit sensor_names: Names) -> List<Ar
 
   // A report on nothing would pass for good news.
   if artworks.is_empty() { fail rows.invalid("there are no artworks") }
-  artworks.values()
+  Catalog { artworks: artworks.values(), sensor_names }
 }
 
 fn parse_display(row: Sheet, museum_zone: Zone?) -> Display {
@@ -84,7 +87,7 @@ fn parse_display(row: Sheet, museum_zone: Zone?) -> Display {
   until = row.date_or_timestamp("to", :end, museum_zone)
   if until <= from { fail row.invalid("the display has to end after it begins") }
   Display {
-    sensor: row.name("sensor"),
+    sensor: names.written_in(row, "sensor"),
     period: Period { from, until },
     worst_case: row.worst_case("worst_case_lux"),
   }

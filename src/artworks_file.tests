@@ -4,14 +4,10 @@ import ./sheet { InvalidInput }
 
 // What a file means, or none if it's refused.
 pub fn artworks_in(text: Str, museum_zone: Zone?) -> List<Artwork>? {
-  var sensor_names = Names.new()
-  some(parse(text, museum_zone, edit sensor_names)) catch _ { none }
+  some(parse(text, museum_zone).artworks) catch _ { none }
 }
 
-fn parse_text(text: Str) -> List<Artwork> {
-  var sensor_names = Names.new()
-  parse(text, Zone.new_utc(), edit sensor_names)
-}
+fn parse_text(text: Str) -> List<Artwork> { parse(text, Zone.new_utc()).artworks }
 
 fn parse_rows(rows: [Str]) -> List<Artwork> { parse_text(file_of(artworks_header, rows)) }
 

@@ -1,7 +1,7 @@
 // Files that were damaged or cut short. The whole ones come from the slow model's museums.
 import tasks
 import server/scenarios { run_command, write_file }
-import ./artworks_file { artworks_in }
+import ./artworks_file { Catalog, artworks_in }
 import ./harness { artworks_header, file_of, readings_header, refusal, run_rows, with_command }
 import ./model { Museum, Sample }
 import ./names { Names }
@@ -24,12 +24,14 @@ test "a damaged file is read or refused, with no panic or hang" (
   rows = damage(museum.artworks_text(), position, new_byte)
   museum_zone = museum.time_zone()
   tasks.isolated(limits: tasks.Limits { cpu: :total(1s), memory: 1 << 28 }, () => {
-    var sensor_names = Names.new()
-    artworks = artworks_file.parse(rows, museum_zone, edit sensor_names) catch _ { [] }
-    var log = ReadingLog.new(sensor_names)
+    catalog = artworks_file.parse(rows, museum_zone) catch _ {
+      Catalog { artworks: [], sensor_names: Names.new() }
+    }
+
+    var log = ReadingLog.new(catalog.sensor_names)
     log.add_file(readings, museum_zone) catch _ {}
     sensors = log.into_sensors()
-    for artwork in artworks { _ = artwork.assess(sensors, 10) }
+    for artwork in catalog.artworks { _ = artwork.assess(sensors, 10) }
   })
 }
 

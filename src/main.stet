@@ -6,11 +6,10 @@ import io
 import system
 import tzdata
 import zone { Zone }
-import ./artworks_file
+import ./artworks_file { Catalog }
 import ./budget { Artwork, Sensors }
 import ./forecast { Forecast }
 import ./instants
-import ./names { Names }
 import ./plan { Plan }
 import ./plan_file
 import ./plan_warnings
@@ -102,7 +101,7 @@ fn run(options: Options) -> Outcome {
   // Every piece in the file is judged, with the user's age limit, and cut off only by --as-of.
   claim before judge(judged, _, max_age, _, _) {
     max_age == options.max_age.seconds()
-      and any artworks_file.parse returned parsed { judged == counted(parsed, options) }
+      and any artworks_file.parse returned parsed { judged == counted(parsed.artworks, options) }
   }
 
   // With a plan, every piece is forecast from just where its count ended.
@@ -110,7 +109,7 @@ fn run(options: Options) -> Outcome {
     if given is some(ahead) {
       options.plan is not none
         and judged == ahead.artworks.map(artwork => artwork.as_of(ahead.cutoff))
-        and (any artworks_file.parse returned parsed { ahead.artworks == parsed })
+        and (any artworks_file.parse returned parsed { ahead.artworks == parsed.artworks })
         and any Plan.new returned made { identical(ahead.plan, made) }
     } else {
       options.plan is none
@@ -124,13 +123,12 @@ fn run(options: Options) -> Outcome {
   }
 
   // Dates and clock times are read in the zone that the user named, and in no other.
-  claim before artworks_file.parse(_, used_zone, _) { identical(used_zone, options.museum_zone()) }
+  claim before artworks_file.parse(_, used_zone) { identical(used_zone, options.museum_zone()) }
   claim before ReadingLog.add_file(_, _, used_zone) { identical(used_zone, options.museum_zone()) }
 
   museum_zone = options.museum_zone()
-  var sensor_names = Names.new()
-  artworks =
-    load(options.artworks, text => artworks_file.parse(text, museum_zone, edit sensor_names))
+  Catalog { artworks, sensor_names } =
+    take load(options.artworks, text => artworks_file.parse(text, museum_zone))
   var so_far = artworks, cutoff: Instant? = none, heading = ""
   if options.as_of is some(when) {
     end = instants.parse_date_or_timestamp(when, :end, museum_zone)

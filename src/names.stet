@@ -1,32 +1,46 @@
-// Keeps one piece or sensor from being taken for two, because its name was typed in two ways, or a
-// ditto mark stood in for it.
+// All the rules for a name. They keep one piece or sensor from being taken for two, because its
+// name was typed in two ways, or a ditto mark stood in for it.
 import unicode
 import ./sheet { Sheet }
 
-// The names so far, by their looks with every kind of i made the same.
-pub type Names { by_key: Map<Text, List<Spelling>> = Map() }
-
-data Spelling { name: Text, look: Text }
+// The names so far. `looks` groups their looks, with every kind of i in the key made the same.
+pub type Names { spellings: Set<Text> = Set(), looks: Map<Text, List<Text>> = Map() }
 
 pub fn Names.new() -> Names { Names {} }
 
 // Adds the name in a row's column, and fails if it's no name, or an earlier one, retyped.
 pub fn Names.add(edit self, row: Sheet, column: Str) {
-  name = row.name(column)
+  // A spelling is checked only when it's new. After that, its look would match its own.
+  name = written_in(row, column)
+  if @spellings.has(name) { return }
+
   if not name.chars.any(char => is_visible_letter_or_digit(char)) {
     fail row.expected(column, "a name with a visible letter or digit")
   }
 
   look = look_of(name)
-  edit alike = @by_key.get_or_insert(look.replace("I", "i").replace("İ", "i").replace("ı", "i"), [])
-  if alike.any(other => other.name == name) { return }
-  if alike.any(other => is_same_look(look, other.look)) {
+  edit alike = @looks.get_or_insert(look.replace("I", "i").replace("İ", "i").replace("ı", "i"), [])
+  if alike.any(other => is_same_look(look, other)) {
     fail row.invalid(
       "{column} \"{name}\" looks like an earlier one, but differs in its spaces, accents or invisible characters, or in its case or quotes"
     )
   }
 
-  alike.push(Spelling { name, look })
+  alike.push(look)
+  _ = @spellings.add(name)
+}
+
+// Returns the name in a row's column, which can't be blank. That's enough to look one up.
+pub fn written_in(row: Sheet, column: Str) -> Str {
+  claim if row.row().text(column) == "" {
+    fails
+  } else {
+    succeeds and result == row.row().text(column)
+  }
+
+  name = row.cell(column)
+  if name.is_empty() { fail row.invalid("{column} is blank") }
+  name
 }
 
 fn is_same_look(a: Str, b: Str) -> Bool {

@@ -2,6 +2,7 @@
 import time
 import ./budget { Artwork }
 import ./day_plan { Hours, TimeOfDay }
+import ./names
 import ./plan { Days, Lighting, Weekday }
 import ./sheet { Row, Sheet, is_one_line, rows_of }
 
@@ -31,7 +32,7 @@ pub fn parse(text: Str, artworks: [Artwork]) -> List<Lighting> {
       and every index, row in done { describes(row, lighting[index]) }
 
     spec done = done + [rows.row()]
-    sensor = rows.name("sensor")
+    sensor = names.written_in(rows, "sensor")
     if not sensors.has(sensor) { fail rows.invalid("no artwork has the sensor \"{sensor}\"") }
     lighting.push(parse_lighting(rows))
   }
@@ -58,7 +59,7 @@ fn parse_lighting(row: Sheet) -> Lighting {
   }
 
   Lighting {
-    sensor: row.name("sensor"),
+    sensor: names.written_in(row, "sensor"),
     days,
     hours: Hours { from, until },
     brightness: row.lux("lux"),

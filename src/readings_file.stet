@@ -8,14 +8,14 @@ import ./sheet { Row, Sheet, is_one_line, rows_of }
 import ./timeline { Reading, Timeline, same_readings }
 
 // The readings from all the files so far, in the order that they came.
-pub type ReadingLog { by_sensor: Map<Text, List<Reading>> = Map(), names: Names }
+pub type ReadingLog { by_sensor: Map<Text, List<Reading>> = Map(), sensor_names: Names }
   claim every _, readings in @by_sensor { readings.size > 0 }
 
-// `names` has the sensors that the artworks name, which no reading may spell in another way.
-pub fn ReadingLog.new(take names: Names) -> ReadingLog {
+// `sensor_names` has the sensors that the artworks name, which no reading may spell in another way.
+pub fn ReadingLog.new(take sensor_names: Names) -> ReadingLog {
   claim every sensor: Text { result.filed_under(sensor).size == 0 }
 
-  ReadingLog { names }
+  ReadingLog { sensor_names }
 }
 
 // Without a zone, each time has to give its own.
@@ -50,11 +50,12 @@ pub fn ReadingLog.add_file(edit self, text: Str, museum_zone: Zone?) {
 
     spec done = done + [rows.row()]
     reading = Reading { at: rows.reading_time("time", museum_zone), brightness: rows.lux("lux") }
-    name = rows.name("sensor")
+    name = names.written_in(rows, "sensor")
     if edit @by_sensor.get(name) is some(readings) {
       readings.push(reading)
     } else {
-      @names.add(rows, "sensor")
+      // A sensor with readings has been checked, so millions of rows need only the lookup above.
+      @sensor_names.add(rows, "sensor")
       @by_sensor[name] = [reading]
     }
   }

@@ -16,14 +16,6 @@ pub fn Sheet.expected(self, column: Str, form: Str) -> InvalidInput {
   @invalid("{column} is \"{@cell(column)}\", but must be {form}")
 }
 
-pub fn Sheet.name(self, column: Str) -> Str {
-  claim if @row().text(column) == "" { fails } else { succeeds and result == @row().text(column) }
-
-  name = @cell(column)
-  if name.is_empty() { fail @invalid("{column} is blank") }
-  name
-}
-
 pub fn Sheet.lux(self, column: Str) -> Millilux {
   claim if succeeds {
     @row().thousandths(column) == result
