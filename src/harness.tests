@@ -5,6 +5,25 @@ import ./main
 const example_artworks: [u8] = embed "../example/artworks.csv"
 const example_readings: [u8] = embed "../example/readings.csv"
 
+// By hand: the watercolor has 40 × 1 + 50 × 1.5 + 55.5 × 2 + 50 × 7/6 + 45 × 11/6 lux-hours, and
+// half an hour at 200. The robe has 30 × 1 + 160 × 2, and five hours at 150.
+pub const example_report = """
+  Light exposure in lux-hours
+
+  Artwork               Budget  Measured    Assumed  Remaining  Missing time  Status
+  Harbor watercolor  1,000.000   366.834    100.000    533.166           30m  ok
+  Silk robe          1,000.000   350.000    750.000   -100.000            5h  OVER
+  City map           1,500.000     0.000  1,200.000    300.000            1d  ok
+
+  Over budget: 1 of 3
+
+  Warnings
+  - Harbor watercolor: sensor east gave conflicting readings once, at 2027-01-04T11:30:00Z; the brightest was used
+  - Silk robe: sensor west read 160 lux at 2027-01-04T10:00:00Z, which is above the worst case
+  - City map: sensor vault has no readings at all
+
+  """
+
 pub const artworks_header = "artwork,sensor,from,to,budget_lux_hours,worst_case_lux"
 pub const readings_header = "time,sensor,lux"
 pub const plan_header = "sensor,days,from,to,lux"

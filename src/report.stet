@@ -13,6 +13,10 @@ pub table Unit     | title: Str         | step: Int {
   millilux_seconds | "millilux-seconds" | 1
 }
 
+pub fn render_cutoff(as_of: Text?) -> Text {
+  if as_of is some(when) { "As of {when}: later display time isn't counted.\n" } else { "" }
+}
+
 pub fn render(assessments: [Assessment], unit: Unit) -> Text {
   var rows: List<List<Text>> = [
     ["Artwork", "Budget", "Measured", "Assumed", "Remaining", "Missing time", "Status"],
