@@ -2,7 +2,7 @@
 part budget_spec
 
 import ./timeline { Timeline }
-import ./units { Instant, MaxAge, MilliluxSeconds, Period, WorstCase }
+import ./units { Instant, MaxAge, MilliluxSeconds, Period, WorstCase, last_instant }
 
 // One spell on show, watched by one sensor.
 pub data Display { sensor: Text, period: Period, worst_case: WorstCase }
@@ -35,6 +35,7 @@ pub fn Artwork.add_display(edit self, take display: Display) {
 pub fn Artwork.as_of(self, cutoff: Instant) -> Artwork {
   claim result.name == @name and result.budget == @budget
   claim result.displays.size == @displays.size
+  claim if cutoff == last_instant { result.displays == @displays }
   claim every index, kept in result.displays {
     whole = @displays[index]
     kept.sensor == whole.sensor and kept.worst_case == whole.worst_case and every second: Int {
@@ -43,7 +44,7 @@ pub fn Artwork.as_of(self, cutoff: Instant) -> Artwork {
   }
 
   displays = @displays.map(display => Display { ..display, period: display.period.before(cutoff) })
-  Artwork { ..self, displays }
+  Artwork { name: @name, budget: @budget, displays }
 }
 
 // The sensors that the artworks name, even in a display that has no time left.

@@ -5,17 +5,14 @@ import cli
 import io
 import system
 import ./artworks_file { Catalog }
-import ./budget { Artwork, Sensors }
-import ./forecast { Forecast }
 import ./options { Options, Request, tool_name }
 import ./plan { Plan }
 import ./plan_file
-import ./plan_warnings
 import ./readings_file { ReadingLog }
-import ./report
+import ./report { Report }
 import ./sheet
-import ./units { Instant, MaxAge, last_instant }
-import ./warnings
+import ./survey { Survey }
+import ./units { last_instant }
 
 type BadFile { message: Text }
 
@@ -27,15 +24,9 @@ fn load<T: Owned>(file: cli.File, parse: fn(Str) -> T fails sheet.InvalidInput) 
   }
 }
 
-// What a forecast is made from. These artworks still have the display time from `cutoff` on.
-data Outlook { artworks: List<Artwork>, cutoff: Instant, plan: Plan }
-
-data Outcome { text: Text, is_any_over_budget: Bool, ends_any_over_budget: Bool }
-
-fn run(request: Request) -> Outcome {
-  proved require request.plan is none or request.as_of is not none
-
-  // There's no outcome unless every file was understood.
+// Reads the artworks, then the readings, and then the plan, and stops at the first mistake.
+fn load_survey(request: Request) -> Survey {
+  // There's no survey unless every file was understood.
   claim if succeeds {
     artworks_file.parse returned _
       and ReadingLog.add_file.calls.size == request.readings.size
@@ -43,26 +34,17 @@ fn run(request: Request) -> Outcome {
       and (request.plan is none or plan_file.parse returned _)
   }
 
+  // It has every piece in the file, with the user's age limit, and is cut off only by --as-of.
   claim if succeeds {
-    any judge returned judged {
-      result.is_any_over_budget == judged.is_any_over_budget
-        and result.ends_any_over_budget == judged.ends_any_over_budget
-    }
+    result.max_age == request.max_age
+      and result.cutoff == (if request.as_of is some(end) { end.cutoff } else { last_instant })
+      and any artworks_file.parse returned parsed { result.artworks == parsed.artworks }
   }
 
-  // Every piece in the file is judged, with the user's age limit, and cut off only by --as-of.
-  claim before judge(judged, _, max_age, _, _) {
-    max_age == request.max_age
-      and any artworks_file.parse returned parsed { judged == counted(parsed.artworks, request) }
-  }
-
-  // With a plan, every piece is forecast from just where its count ended.
-  claim before judge(judged, _, _, _, given) {
-    if given is some(ahead) {
-      request.plan is not none
-        and judged == ahead.artworks.map(artwork => artwork.as_of(ahead.cutoff))
-        and (any artworks_file.parse returned parsed { ahead.artworks == parsed.artworks })
-        and any Plan.new returned made { identical(ahead.plan, made) }
+  // It has a plan just when the user gave one.
+  claim if succeeds {
+    if result.plan is some(kept) {
+      request.plan is not none and any Plan.new returned made { identical(kept, made) }
     } else {
       request.plan is none
     }
@@ -79,101 +61,46 @@ fn run(request: Request) -> Outcome {
   claim before artworks_file.parse(_, used_zone) { identical(used_zone, request.museum_zone) }
   claim before ReadingLog.add_file(_, _, used_zone) { identical(used_zone, request.museum_zone) }
 
-  museum_zone = request.museum_zone
   Catalog { artworks, sensor_names } =
-    take load(request.artworks, text => artworks_file.parse(text, museum_zone))
-  so_far = if request.as_of is some(end) {
-    artworks.map(artwork => artwork.as_of(end.cutoff))
-  } else {
-    artworks
-  }
+    take load(request.artworks, text => artworks_file.parse(text, request.museum_zone))
 
   var log = ReadingLog.new(sensor_names)
-  for file in request.readings { load(file, text => log.add_file(text, museum_zone)) }
+  for file in request.readings { load(file, text => log.add_file(text, request.museum_zone)) }
 
-  var outlook: Outlook? = none
-  if request.plan is some(given) and request.as_of is some(end) {
-    rows = load(given.file, text => plan_file.parse(text, artworks))
-    outlook = Outlook { artworks, cutoff: end.cutoff, plan: Plan.new(rows, given.museum) }
+  var plan: Plan? = none
+  if request.plan is some(given) {
+    plan = Plan.new(load(given.file, text => plan_file.parse(text, artworks)), given.museum)
   }
 
-  outcome = judge(so_far, log.into_sensors(), request.max_age, request.unit, outlook)
-  Outcome { ..outcome, text: report.render_cutoff(request.as_of?.written) + outcome.text }
-}
-
-spec fn counted(artworks: [Artwork], request: Request) -> List<Artwork> {
-  end = request.as_of else return artworks
-  artworks.map(artwork => artwork.as_of(end.cutoff))
-}
-
-// The outcome depends on nothing but these arguments, so the same readings give the same report.
-fn judge(
-  artworks: [Artwork],
-  sensors: Sensors,
-  max_age: MaxAge,
-  unit: report.Unit,
-  outlook: Outlook?,
-) -> Outcome uses nothing {
-  proved require if outlook is some(ahead) { ahead.artworks.size == artworks.size }
-
-  // A plan never changes what's been charged.
-  claim before report.render(shown, _) {
-    shown == artworks.map(artwork => artwork.assess(sensors, max_age))
-  }
-
-  // No sensor's readings go unnoticed: an artwork names it, or a warning does.
-  claim before report.render_warnings(shown) {
-    every sensor, _ in sensors {
-      warnings.is_used(sensor, artworks)
-        or shown.has("Sensor {sensor} has readings, but no artwork uses it")
-    }
-  }
-
-  claim result.is_any_over_budget
-    == any artwork in artworks { artwork.charge(sensors, max_age) > artwork.budget }
-
-  claim result.ends_any_over_budget
-    == (outlook is some(ahead) and any index in 0..artworks.size {
-      to_come =
-        forecast.light_between(ahead.artworks[index], ahead.plan, ahead.cutoff, last_instant)
-      artworks[index].charge(sensors, max_age) + to_come > artworks[index].budget
-    })
-
-  assessments = artworks.map(artwork => artwork.assess(sensors, max_age))
-  var problems = artworks.flat_map(artwork => warnings.find(artwork, sensors, max_age))
-  var text = report.render(assessments, unit), forecasts = List<Forecast>()
-  if outlook is some(ahead) {
-    for index, artwork in ahead.artworks {
-      invariant forecasts.size == index and every done in 0..index {
-        to_come =
-          forecast.light_between(ahead.artworks[done], ahead.plan, ahead.cutoff, last_instant)
-        forecasts[done].remaining_at_end == assessments[done].remaining() - to_come
-      }
-
-      forecasts.push(Forecast.of(artwork, assessments[index].remaining(), ahead.cutoff, ahead.plan))
-    }
-
-    text.add(report.render_forecasts(forecasts, ahead.plan.museum, unit))
-    problems += plan_warnings.find(ahead.artworks, ahead.cutoff, ahead.plan, sensors, max_age, unit)
-  }
-
-  problems += warnings.find_unused(artworks, sensors)
-  Outcome {
-    text: text + report.render_warnings(problems),
-    is_any_over_budget: assessments.any(assessment => assessment.is_over_budget()),
-    ends_any_over_budget: forecasts.any(piece => piece.ends_over_budget()),
+  Survey {
+    artworks,
+    sensors: log.into_sensors(),
+    max_age: request.max_age,
+    cutoff: request.cutoff(),
+    plan,
   }
 }
 
 fn main() -> u8 {
-  claim if run failed _ { result == 2 and io.write_stdout never called }
-  claim every run returned outcome {
+  claim if load_survey failed _ { result == 2 and io.write_stdout never called }
+
+  // The survey that was loaded is the one that's judged, and that report is the one laid out.
+  claim before Survey.judge(judged, _) {
+    any load_survey returned loaded { identical(judged, loaded) }
+  }
+
+  claim before Report.text(shown, _) {
+    any Survey.judge returned made { identical(shown, made) }
+  }
+
+  claim after load_survey(_) returned _ { Survey.judge returned _ }
+  claim every Survey.judge returned made {
     result
       == if not io.write_stdout returned _ {
         3
-      } else if outcome.is_any_over_budget {
+      } else if made.is_any_over_budget() {
         1
-      } else if outcome.ends_any_over_budget {
+      } else if made.ends_any_over_budget() {
         4
       } else {
         0
@@ -184,13 +111,14 @@ fn main() -> u8 {
     return cli.report(e)
   }
 
-  outcome = run(request) catch e {
+  survey = load_survey(request) catch e {
     return io.report(2, "lightbudget: {system.unquoted_line(e.message)}")
   }
 
-  io.write_stdout(outcome.text) catch e {
+  report = survey.judge(request.unit)
+  io.write_stdout(report.text(request.as_of?.written)) catch e {
     return io.report(3, "lightbudget: the report is incomplete: {e}")
   }
 
-  if outcome.is_any_over_budget { 1 } else if outcome.ends_any_over_budget { 4 } else { 0 }
+  if report.is_any_over_budget() { 1 } else if report.ends_any_over_budget() { 4 } else { 0 }
 }

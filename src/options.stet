@@ -4,7 +4,7 @@ import tzdata
 import zone { Zone }
 import ./instants
 import ./report { Unit }
-import ./units { Instant, MaxAge }
+import ./units { Instant, MaxAge, last_instant }
 
 pub const tool_name: Literal = "lightbudget"
 
@@ -107,6 +107,9 @@ pub fn Request.of(options: Options) -> Request {
     unit: if options.exact { :millilux_seconds } else { :lux_hours },
   }
 }
+
+// Without --as-of, the count runs past the end of any display.
+pub fn Request.cutoff(self) -> Instant { @as_of?.cutoff else last_instant }
 
 fn Options.plan_file(self, museum_zone: Zone?) -> PlanFile? {
   file = try @plan

@@ -13,11 +13,42 @@ pub table Unit     | title: Str         | step: Int {
   millilux_seconds | "millilux-seconds" | 1
 }
 
-pub fn render_cutoff(as_of: Text?) -> Text {
-  if as_of is some(when) { "As of {when}: later display time isn't counted.\n" } else { "" }
+// Where one piece stands now, and where it will end up if there's a plan.
+pub data Verdict { assessment: Assessment, forecast: Forecast? }
+
+// `forecast_zone` is the museum's, for the forecast's times. Without a plan, it's none.
+pub data Report { unit: Unit, verdicts: List<Verdict>, forecast_zone: Zone?, warnings: List<Text> }
+
+pub fn Report.assessments(self) -> List<Assessment> { @verdicts.map(verdict => verdict.assessment) }
+
+pub fn Report.is_any_over_budget(self) -> Bool {
+  @verdicts.any(verdict => verdict.assessment.is_over_budget())
 }
 
-pub fn render(assessments: [Assessment], unit: Unit) -> Text {
+pub fn Report.ends_any_over_budget(self) -> Bool {
+  @verdicts.any(verdict => verdict.forecast is some(ahead) and ahead.ends_over_budget())
+}
+
+// `as_of` is the end of the count, as the user wrote it.
+pub fn Report.text(self, as_of: Text?) -> Text uses nothing {
+  // No piece or warning is left out, or changed on its way to be laid out.
+  claim before render(shown, _) { shown == @assessments() }
+  claim before render_warnings(shown) { shown == @warnings }
+
+  var text = ""
+  if as_of is some(when) {
+    text.add("As of {when}: later display time isn't counted.\n")
+  }
+
+  text.add(render(@assessments(), @unit))
+  if @forecast_zone is some(museum) {
+    text.add(render_forecasts(@verdicts.filter_map(verdict => verdict.forecast), museum, @unit))
+  }
+
+  text + render_warnings(@warnings)
+}
+
+fn render(assessments: [Assessment], unit: Unit) -> Text {
   var rows: List<List<Text>> = [
     ["Artwork", "Budget", "Measured", "Assumed", "Remaining", "Missing time", "Status"],
   ]
@@ -27,7 +58,7 @@ pub fn render(assessments: [Assessment], unit: Unit) -> Text {
   "Light exposure in {unit.title}\n\n{columns}\nOver budget: {over_budget} of {assessments.size}\n"
 }
 
-pub fn render_forecasts(forecasts: [Forecast], museum: Zone, unit: Unit) -> Text {
+fn render_forecasts(forecasts: [Forecast], museum: Zone, unit: Unit) -> Text {
   var rows: List<List<Text>> = [["Artwork", "To come", "Remaining at end", "Take down by"]]
   for forecast in forecasts { rows.push(forecast_row(forecast, museum, unit)) }
   columns = unicode.format_table(rows, [:left, :right, :right, :left])
@@ -35,7 +66,7 @@ pub fn render_forecasts(forecasts: [Forecast], museum: Zone, unit: Unit) -> Text
   "\nForecast\n\n{columns}\nOver budget by the end: {over_budget} of {forecasts.size}\n"
 }
 
-pub fn render_warnings(warnings: [Text]) -> Text {
+fn render_warnings(warnings: [Text]) -> Text {
   if warnings.is_empty() { return "" }
   var text = "\nWarnings\n"
   for warning in warnings { text.add("- {printf.replace_control_chars(warning)}\n") }
