@@ -73,7 +73,7 @@ pub fn parse(text: Str, museum_zone: Zone?) -> Catalog {
 
   // A report on nothing would pass for good news.
   if artworks.is_empty() { fail rows.invalid("there are no artworks") }
-  Catalog { artworks: artworks.values(), sensor_names }
+  Catalog { artworks: into_values(artworks), sensor_names }
 }
 
 fn parse_display(row: Sheet, museum_zone: Zone?) -> Display {
@@ -91,4 +91,13 @@ fn parse_display(row: Sheet, museum_zone: Zone?) -> Display {
     period: Period { from, until },
     worst_case: row.worst_case("worst_case_lux"),
   }
+}
+
+// The same as `values`, without copying each artwork.
+fn into_values(take artworks: Map<Text, Artwork>) -> List<Artwork> {
+  claim result == (old artworks).values()
+
+  var values = List<Artwork>()
+  for (_, artwork) in take artworks.into_list() { values.push(artwork) }
+  values
 }

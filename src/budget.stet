@@ -49,7 +49,18 @@ pub fn Artwork.as_of(self, cutoff: Instant) -> Artwork {
 
 // The sensors that the artworks name, even in a display that has no time left.
 pub fn sensors_of(artworks: [Artwork]) -> Set<Text> {
-  Set.of(artworks.flat_map(artwork => artwork.displays.map(display => display.sensor)))
+  claim every sensor in result {
+    any artwork in artworks {
+      any display in artwork.displays { display.sensor == sensor }
+    }
+  }
+
+  var sensors = Set<Text>()
+  for artwork in artworks {
+    for display in artwork.displays { _ = sensors.add(display.sensor) }
+  }
+
+  sensors
 }
 
 // Each sensor's timeline, by the sensor's name. One that never reported has no entry.

@@ -3,7 +3,7 @@
 import unicode
 import ./sheet { Sheet }
 
-// The names so far. `looks` groups their looks, with every kind of i in the key made the same.
+// The names so far, as they were written, and their looks by `key_of`.
 pub type Names { spellings: Set<Text> = Set(), looks: Map<Text, List<Text>> = Map() }
 
 pub fn Names.new() -> Names { Names {} }
@@ -19,7 +19,7 @@ pub fn Names.add(edit self, row: Sheet, column: Str) {
   }
 
   look = look_of(name)
-  edit alike = @looks.get_or_insert(look.replace("I", "i").replace("İ", "i").replace("ı", "i"), [])
+  edit alike = @looks.get_or_insert(key_of(look), [])
   if alike.any(other => is_same_look(look, other)) {
     fail row.invalid(
       "{column} \"{name}\" looks like an earlier one, but differs in its spaces, accents or invisible characters, or in its case or quotes"
@@ -41,6 +41,16 @@ pub fn written_in(row: Sheet, column: Str) -> Str {
   name = row.cell(column)
   if name.is_empty() { fail row.invalid("{column} is blank") }
   name
+}
+
+// Makes every kind of i the same, so that looks which may match have one key.
+fn key_of(look: Str) -> Text {
+  var key = ""
+  for char in look.chars {
+    key.push_char(if char is 'I' | 'İ' | 'ı' { 'i' } else { char })
+  }
+
+  key
 }
 
 fn is_same_look(a: Str, b: Str) -> Bool {
