@@ -2,7 +2,7 @@
 part budget_spec
 
 import ./timeline { Timeline }
-import ./units { Instant, MaxAge, MilliluxSeconds, Period, WorstCase, last_instant }
+import ./units { Coverage, Instant, MaxAge, MilliluxSeconds, Period, WorstCase, last_instant }
 
 // One spell on show, watched by one sensor.
 pub data Display { sensor: Text, period: Period, worst_case: WorstCase }
@@ -82,7 +82,7 @@ pub fn Display.exposure(self, sensors: Sensors, max_age: MaxAge) -> Exposure {
   coverage = if sensors.get(@sensor) is some(found) {
     found.coverage(@period, max_age)
   } else {
-    timeline.Coverage { seconds: 0, light: 0 }
+    Coverage { seconds: 0, light: 0 }
   }
 
   missing_seconds = @period.seconds() - coverage.seconds

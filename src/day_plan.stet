@@ -2,14 +2,7 @@
 part day_plan_spec
 
 import ./levels { light_in, seconds_in }
-import ./timeline { Coverage }
-import ./units { Millilux, seconds_per_day }
-
-// Seconds since midnight.
-pub type TimeOfDay = Int where 0 <= it <= seconds_per_day
-
-// The seconds from `from` up to, but not including, `until`.
-pub data Hours { from: TimeOfDay, until: TimeOfDay } where from <= until
+import ./units { Coverage, Hours, Millilux, TimeOfDay, seconds_per_day }
 
 const all_day = Hours { from: 0, until: seconds_per_day }
 
@@ -107,9 +100,4 @@ fn add_up(spans: [Span], hours: Hours) -> Coverage {
   }
 
   total
-}
-
-// If they don't overlap, this is empty, and at the nearer end of `outer`.
-fn Hours.within(self, outer: Hours) -> Hours {
-  Hours { from: @from.clamp(outer.from, outer.until), until: @until.clamp(outer.from, outer.until) }
 }

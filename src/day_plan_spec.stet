@@ -1,8 +1,6 @@
 // What a day's claims mean.
 part of day_plan
 
-pub spec fn Hours.has(self, second: Int) -> Bool { @from <= second < @until }
-
 // The light that's planned for a second of the day, if any is.
 pub spec fn DayPlan.at(self, second: Int) -> Int? {
   claim (result else 0) >= 0

@@ -2,9 +2,9 @@ import time
 import zone { Zone }
 import server/scenarios { run_command, write_file }
 import ./budget { shown }
-import ./day_plan { Hours }
 import ./harness { file_of, plan_header, run_plan, run_rows, with_command, with_example }
 import ./plan { Lighting }
+import ./units { Hours }
 import ./zones { RegularYear, any_zone_name, clock_change, zone_named }
 
 // The hall is planned at 5 from second 10 to 20, and dark from then to 30. Nothing else is planned.

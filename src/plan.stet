@@ -2,10 +2,11 @@
 part plan_spec
 
 import zone { Zone }
-import ./day_plan { DayPlan, Hours }
+import ./day_plan { DayPlan }
 import ./levels { light_in, seconds_in }
-import ./timeline { Coverage }
-import ./units { Instant, Millilux, Period, first_instant, last_instant, seconds_per_day }
+import ./units {
+  Coverage, Hours, Instant, Millilux, Period, first_instant, last_instant, seconds_per_day,
+}
 
 // Monday is 0.
 pub type Weekday = Int where 0 <= it <= 6

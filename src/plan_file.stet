@@ -1,10 +1,10 @@
 // Reads the plan, which has a row for each time that a sensor's light is meant to be on, or off.
 import time
 import ./budget { Artwork }
-import ./day_plan { Hours, TimeOfDay }
 import ./names
 import ./plan { Days, Lighting, Weekday }
 import ./sheet { Row, Sheet, is_one_line, rows_of }
+import ./units { Hours, TimeOfDay }
 
 const weekday_names: [Str; 7] = ["Mon", "Tue", "Wed", "Thu", "Fri", "Sat", "Sun"]
 

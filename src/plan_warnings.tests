@@ -1,11 +1,10 @@
 import zone { Zone }
 import server/scenarios
 import ./budget { Display }
-import ./day_plan { Hours }
 import ./harness { run_plan, with_command }
 import ./plan { Lighting }
 import ./timeline { Reading }
-import ./units { Millilux }
+import ./units { Hours, Millilux }
 
 const week = 7 * seconds_per_day
 

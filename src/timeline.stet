@@ -1,7 +1,7 @@
 // One sensor's readings, and how much light they account for in a period.
 part timeline_spec
 
-import ./units { Instant, MaxAge, Millilux, MilliluxSeconds, Period }
+import ./units { Coverage, Instant, MaxAge, Millilux, MilliluxSeconds, Period }
 
 pub data Reading { at: Instant, brightness: Millilux }
 
@@ -11,13 +11,6 @@ pub data Reading { at: Instant, brightness: Millilux }
 pub type Timeline { pub readonly readings: List<Reading> }
   claim in_order(@readings)
   claim every i in 1..@readings.size { @readings[i - 1] != @readings[i] }
-
-// The part of a period that readings or a plan cover, and the light that they give it.
-pub data Coverage { seconds: Int, light: MilliluxSeconds }
-
-pub fn Coverage.plus(self, other: Coverage) -> Coverage {
-  Coverage { seconds: @seconds + other.seconds, light: @light + other.light }
-}
 
 pub fn Timeline.new(take readings: List<Reading>) -> Timeline {
   claim same_readings(result.readings, old readings)

@@ -49,3 +49,24 @@ pub fn Period.overlaps(self, other: Period) -> Bool {
 
   max(@from, other.from) < min(@until, other.until)
 }
+
+// Seconds since midnight.
+pub type TimeOfDay = Int where 0 <= it <= seconds_per_day
+
+// The same as a Period, but on the museum's clock. It's a type of its own, with its own `has` and
+// `within`, because hours that were taken for a Period would quietly mean 1 January 1970 in UTC.
+pub data Hours { from: TimeOfDay, until: TimeOfDay } where from <= until
+
+pub spec fn Hours.has(self, second: Int) -> Bool { @from <= second < @until }
+
+// If they don't overlap, this is empty, and at the nearer end of `outer`.
+pub fn Hours.within(self, outer: Hours) -> Hours {
+  Hours { from: @from.clamp(outer.from, outer.until), until: @until.clamp(outer.from, outer.until) }
+}
+
+// The part of a period that readings or a plan cover, and the light that they give it.
+pub data Coverage { seconds: Int, light: MilliluxSeconds }
+
+pub fn Coverage.plus(self, other: Coverage) -> Coverage {
+  Coverage { seconds: @seconds + other.seconds, light: @light + other.light }
+}
