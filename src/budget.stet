@@ -4,7 +4,7 @@ part budget_spec
 import ./timeline { Timeline }
 import ./units { Coverage, Instant, MaxAge, MilliluxSeconds, Period, WorstCase, last_instant }
 
-// One spell on show, watched by one sensor.
+// One time on show, watched by one sensor.
 pub data Display { sensor: Text, period: Period, worst_case: WorstCase }
 
 pub type Artwork {

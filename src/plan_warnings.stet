@@ -52,8 +52,8 @@ fn excess_light(
   plan: Plan,
   sensor: Str,
 ) -> MilliluxSeconds {
-  timeline.spells(period, max_age).sum(spell => {
-    planned = plan.coverage(sensor, spell.period)
-    i128(spell.brightness) * planned.seconds - planned.light
+  timeline.stretches(period, max_age).sum(stretch => {
+    planned = plan.coverage(sensor, stretch.period)
+    i128(stretch.brightness) * planned.seconds - planned.light
   })
 }

@@ -33,7 +33,7 @@ test "only seconds with both a reading and a row are compared" {
   expect warnings_for([(97, 6), (200, 900)]) == [too_hopeful(3)]
 }
 
-test "a dim spell makes up for a bright one" {
+test "a dim stretch makes up for a bright one" {
   expect warnings_for([(60, 7), (70, 3)]) == []
   expect warnings_for([(60, 7), (70, 3), (79, 4)]) == []
   expect warnings_for([(60, 7), (70, 3), (79, 5)]) == [too_hopeful(2)]

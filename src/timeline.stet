@@ -24,8 +24,7 @@ pub fn Timeline.coverage(self, period: Period, max_age: MaxAge) -> Coverage {
   claim result.seconds == covered_seconds(@readings, period.from, period.until, max_age)
   claim result.light == measured_light(@readings, period.from, period.until, max_age)
 
-  // The last reading from before the period may still hold when it begins.
-  first = max(@readings.partition_point(reading => reading.at <= period.from) - 1, 0)
+  first = @first_to_hold(period)
   var seconds = 0, light: MilliluxSeconds = 0
   proof nothing_holds_before(@readings, first, period, max_age)
   for index in first..@readings.size {
@@ -46,23 +45,30 @@ pub fn Timeline.coverage(self, period: Period, max_age: MaxAge) -> Coverage {
 }
 
 // The seconds for which one reading holds.
-pub data Spell { period: Period, brightness: Millilux }
+pub data Stretch { period: Period, brightness: Millilux }
 
-// Returns the parts of the period in which a reading holds, in order.
-pub fn Timeline.spells(self, period: Period, max_age: MaxAge) -> List<Spell> {
-  first = max(@readings.partition_point(reading => reading.at <= period.from) - 1, 0)
-  var spells = List<Spell>()
+// Returns the parts of the period in which a reading holds, in order. `coverage` takes the same
+// steps, but doesn't add up this list: it runs over years of readings for every display, where
+// building a list would cost more than the sum. This runs over one week for each sensor.
+pub fn Timeline.stretches(self, period: Period, max_age: MaxAge) -> List<Stretch> {
+  first = @first_to_hold(period)
+  var stretches = List<Stretch>()
   for index in first..@readings.size {
     reading = @readings[index]
     if reading.at >= period.until { break }
     from = max(reading.at, period.from)
     until = from + @seconds_held(index, period, max_age)
     if from < until {
-      spells.push(Spell { period: Period { from, until }, brightness: reading.brightness })
+      stretches.push(Stretch { period: Period { from, until }, brightness: reading.brightness })
     }
   }
 
-  spells
+  stretches
+}
+
+// The last reading from before the period may still hold when it begins, but no earlier one can.
+fn Timeline.first_to_hold(self, period: Period) -> Size {
+  max(@readings.partition_point(reading => reading.at <= period.from) - 1, 0)
 }
 
 // Returns how many of the period's seconds the reading at `index` holds for.

@@ -42,6 +42,18 @@ test "the greatest brightness can last for ten thousand years" {
     == i128(Int.max_value()) * 315_569_520_000
 }
 
+type Second = Int where 0 <= it <= 40
+
+test "the stretches add up to the coverage" (pairs: List<(Second, u8)>, a: Second, b: Second) {
+  timeline = Timeline.new(pairs.map(((at, brightness)) => Reading { at, brightness }))
+  (period, max_age) = (Period { from: min(a, b), until: max(a, b) }, each(1, 5, 50))
+  stretches = timeline.stretches(period, max_age)
+  expect timeline.coverage(period, max_age) == Coverage {
+    seconds: stretches.sum(stretch => stretch.period.seconds()),
+    light: stretches.sum(stretch => i128(stretch.brightness) * stretch.period.seconds()),
+  }
+}
+
 test "no reading bears on an empty period" {
   timeline = Timeline.new([Reading { at: 90, brightness: 5 }])
   expect timeline.bearing_on(Period { from: 100, until: 100 }, 30).is_empty()
