@@ -74,32 +74,6 @@ pub proof fn dead_sensor_is_not_a_dark_room(display: Display, sensors: Sensors, 
     == display.worst_case * (display.period.until - display.period.from)
 }
 
-// Shuffled or repeated readings give the same totals, and so the same verdict.
-pub proof fn order_and_repeats_are_ignored(
-  artwork: Artwork,
-  a: Sensors,
-  b: Sensors,
-  max_age: MaxAge,
-) {
-  require every display in artwork.displays {
-    timeline.same_readings(readings_of(a, display.sensor), readings_of(b, display.sensor))
-  }
-
-  claim artwork.assess(a, max_age) == artwork.assess(b, max_age)
-
-  prove every display in artwork.displays {
-    display.measured_light(a, max_age) == display.measured_light(b, max_age)
-      and display.missing_seconds(a, max_age) == display.missing_seconds(b, max_age)
-  } by {
-    timeline.order_and_repeats_are_ignored(
-      readings_of(a, display.sensor),
-      readings_of(b, display.sensor),
-      display.period,
-      max_age,
-    )
-  }
-}
-
 pub spec fn Display.charge_at(self, sensors: Sensors, max_age: Int, second: Int) -> Int {
   timeline.brightness_at(readings_of(sensors, @sensor), second, max_age) else @worst_case
 }

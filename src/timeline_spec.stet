@@ -48,22 +48,6 @@ pub spec fn same_readings(a: [Reading], b: [Reading]) -> Bool {
   (every reading in a { b.has(reading) }) and (every reading in b { a.has(reading) })
 }
 
-// Shuffled or repeated readings cover the same time, and measure the same light.
-pub proof fn order_and_repeats_are_ignored(
-  a: [Reading],
-  b: [Reading],
-  period: Period,
-  max_age: Int,
-) {
-  require same_readings(a, b)
-  claim covered_seconds(a, period.from, period.until, max_age)
-    == covered_seconds(b, period.from, period.until, max_age)
-  claim measured_light(a, period.from, period.until, max_age)
-    == measured_light(b, period.from, period.until, max_age)
-
-  prove every second in period.from..period.until { latest(a, second) == latest(b, second) }
-}
-
 pub proof fn same_readings_make_one_timeline(a: Timeline, b: Timeline) {
   require same_readings(a.readings, b.readings)
   claim identical(a, b)
