@@ -14,6 +14,43 @@ test "the example, with its readings given once or twice" with scenarios {
   })
 }
 
+const example_plan: [u8] = embed "../example/plan.csv"
+
+test "the example's forecast is the one in README.md" with scenarios {
+  options = "--max-age 2h --zone UTC --as-of 2027-01-04T10:00:00Z --plan plan.csv"
+  with_example(() => {
+    write_file("plan.csv", example_plan)
+    outcome = run_command("artworks.csv readings.csv {options}")
+    expect outcome.exit_code == 4
+    expect outcome.stdout == """
+      As of 2027-01-04T10:00:00Z: later display time isn't counted.
+      Light exposure in lux-hours
+
+      Artwork               Budget  Measured  Assumed  Remaining  Missing time  Status
+      Harbor watercolor  1,000.000    40.000    0.000    960.000          none  ok
+      Silk robe          1,000.000    30.000    0.000    970.000          none  ok
+      City map           1,500.000     0.000  500.000  1,000.000           10h  ok
+
+      Over budget: 0 of 3
+
+      Forecast
+
+      Artwork              To come  Remaining at end  Take down by
+      Harbor watercolor    210.000           750.000  no need
+      Silk robe          1,050.000           -80.000  2027-01-04T16:28:00Z
+      City map             300.000           700.000  no need
+
+      Over budget by the end: 1 of 3
+
+      Warnings
+      - City map: sensor vault has no readings at all
+      - Harbor watercolor: sensor east measured 10.000 more than planned in the last 7 days
+      - City map: sensor vault has no plan for 6h; the worst case was used
+
+      """
+  })
+}
+
 test "the exit code is 0 when every piece is within its budget" with scenarios {
   with_example(() => {
     write_file("more.csv", file_of(readings_header, ["2027-01-04T12:00:00Z,west,100"]))
