@@ -84,7 +84,11 @@ fn load_survey(request: Request) -> Survey {
 fn main() -> u8 {
   claim if load_survey failed _ { result == 2 and io.write_stdout never called }
 
-  // The survey that was loaded is the one that's judged, and that report is the one laid out.
+  // Each step is given just what the step before it made.
+  claim before load_survey(given) {
+    any Request.of returned made { identical(given, made) }
+  }
+
   claim before Survey.judge(judged, _) {
     any load_survey returned loaded { identical(judged, loaded) }
   }
