@@ -3,31 +3,37 @@
 import unicode
 import ./sheet { Sheet }
 
-// The names so far, as they were written, and their looks by `key_of`.
-pub type Names { spellings: Set<Text> = Set(), looks: Map<Text, List<Text>> = Map() }
+// The names so far. `repeated` is only for speed: working out a look is slow, and a few sensors may
+// be named in a million rows. It leaves out names that came once, so that it stays small.
+pub type Names { by_key: Map<Text, List<Spelling>> = Map(), repeated: Set<Text> = Set() }
+
+data Spelling { name: Text, look: Text }
 
 pub fn Names.new() -> Names { Names {} }
 
 // Adds the name in a row's column, and fails if it's no name, or an earlier one, retyped.
 pub fn Names.add(edit self, row: Sheet, column: Str) {
-  // A spelling is checked only when it's new. After that, its look would match its own.
   name = written_in(row, column)
-  if @spellings.has(name) { return }
+  if @repeated.has(name) { return }
 
   if not name.chars.any(char => is_visible_letter_or_digit(char)) {
     fail row.expected(column, "a name with a visible letter or digit")
   }
 
   look = look_of(name)
-  edit alike = @looks.get_or_insert(key_of(look), [])
-  if alike.any(other => is_same_look(look, other)) {
+  edit alike = @by_key.get_or_insert(key_of(look), [])
+  if alike.any(other => other.name == name) {
+    _ = @repeated.add(name)
+    return
+  }
+
+  if alike.any(other => is_same_look(look, other.look)) {
     fail row.invalid(
       "{column} \"{name}\" looks like an earlier one, but differs in its spaces, accents or invisible characters, or in its case or quotes"
     )
   }
 
-  alike.push(look)
-  _ = @spellings.add(name)
+  alike.push(Spelling { name, look })
 }
 
 // Returns the name in a row's column, which can't be blank. That's enough to look one up.
